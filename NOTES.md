@@ -1,0 +1,25 @@
+# Notes
+
+## Open questions about the spec
+- **Is "gain sensitivity" the same limit as "sensitivity of Q to any one component"?** The spec's
+  first sentence names one and its rules name the other. In filter design they differ: the first is
+  Q's sensitivity to the amplifier's gain, which is 2Q² with equal resistors. So a request has a
+  limit for each, and the one on gain may be left out.
+- **Did the owner expect the limit on component sensitivity to choose among designs?** It can't. At
+  unity gain, Q's sensitivity is always +0.5 to C1 and -0.5 to C2, and less to either resistor. The
+  limit is enforced as written, so one below 0.5 rejects every design, and any other rejects none.
+- **Which response?** The spec doesn't say, and lists no input that would choose. This is low-pass.
+- **Which "cutoff"?** This is the natural frequency, which filter tables list beside Q. It's the
+  -3 dB point only when Q is 0.707.
+- **How are the errors combined?** Each is relative to its target, the one tolerance applies to each
+  by itself, and the combined error is the sum of their magnitudes.
+
+## Rules that must always hold
+1. I can buy every part: each resistor is in a resistor table that I loaded, and each capacitor is
+   in a capacitor table.
+2. No design's resistors, or capacitors, are further apart than my spread limit.
+3. No design's Q is more sensitive to a component, or to the gain, than I allowed.
+4. Every design's cutoff and Q are within my tolerance.
+5. The designs come best first, by combined error.
+6. No design that meets my limits is left out in favor of a worse one, or while there's room for it.
+7. The cutoff, Q and sensitivities that I'm shown are those of the circuit that I'd build.
