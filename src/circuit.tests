@@ -1,0 +1,61 @@
+fn parts_of(r1: Value, r2: Value, c1: Value, c2: Value) -> Parts {
+  Parts { r1_milliohms: r1, r2_milliohms: r2, c1_femtofarads: c1, c2_femtofarads: c2 }
+}
+
+fn is_near(actual: F64, expected: F64) -> Bool {
+  (actual - expected).abs() <= 1e-12 * max(1.0, expected.abs())
+}
+
+test "10k, 10k, 2n and 1n make a Butterworth filter at 11.25 kHz" {
+  parts = parts_of(10_000_000, 10_000_000, 2_000_000, 1_000_000)
+  expect is_near(parts.cutoff_hz(), 11_253.953951963826)
+  expect is_near(parts.q(), 0.7071067811865476)
+  expect parts.sensitivities() == Sensitivities { r1: 0.0, r2: 0.0, c1: 0.5, c2: -0.5, gain: 1.0 }
+}
+
+test "unequal resistors lower Q, and make it sensitive to them" {
+  parts = parts_of(1_000_000, 4_000_000, 100_000_000, 1_000_000)
+  expect is_near(parts.cutoff_hz(), 7_957.747154594767)
+  expect is_near(parts.q(), 4.0)
+  expect parts.sensitivities() == Sensitivities { r1: 0.3, r2: -0.3, c1: 0.5, c2: -0.5, gain: 20.0 }
+}
+
+// The amplifier holds the output at C2's voltage. At 1 V there, the current through C2 and R2
+// gives the middle node's voltage, and the currents out of that node give the input's.
+test "the circuit lags 90 degrees at its cutoff, with a gain of Q" (parts: Parts) {
+  omega = tau * parts.cutoff_hz()
+  r1 = F64(parts.r1_milliohms) / 1e3
+  r2 = F64(parts.r2_milliohms) / 1e3
+  through_c2 = omega * F64(parts.c2_femtofarads) / 1e15  // Imaginary, as is the drop across R2.
+  across_r2 = through_c2 * r2
+  through_c1 = -omega * F64(parts.c1_femtofarads) / 1e15 * across_r2  // Real.
+
+  input_real = 1.0 + r1 * through_c1
+  input_imaginary = across_r2 + r1 * through_c2
+  expect is_near(input_real, 0.0)
+  expect is_near(input_imaginary * parts.q(), 1.0)
+}
+
+fn expect_textbook_sensitivities(parts: Parts) {
+  [r1, r2, _, _] = parts.floats()
+  found = parts.sensitivities()
+  expect is_near(found.r1, 0.5 - r1 / (r1 + r2)) and found.r1.abs() <= 0.5
+  expect is_near(found.r2, 0.5 - r2 / (r1 + r2)) and found.r2.abs() <= 0.5
+  expect found.c1 == 0.5 and found.c2 == -0.5
+  expect is_near(found.gain, parts.q() * parts.q() * (1.0 + r1 / r2))
+}
+
+test "the sensitivities agree with the textbook's formulas" (parts: Parts) {
+  expect_textbook_sensitivities(parts)
+}
+
+test "they agree at the ends of the range too" {
+  values: List<Value> = [1, 4_700_000, 1_000_000_000_000_000]
+  expect_textbook_sensitivities(parts_of(each(values), each(values), each(values), each(values)))
+}
+
+test "scaling the impedance changes nothing" {
+  low = parts_of(1_130_000, 4_990_000, 330_000_000, 47_000_000)
+  high = parts_of(113_000_000, 499_000_000, 3_300_000, 470_000)
+  expect low.cutoff_hz() == high.cutoff_hz() and low.q() == high.q()
+}
