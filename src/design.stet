@@ -1,0 +1,86 @@
+// What an engineer asks for, and whether a choice of parts meets it.
+
+import ./circuit { Parts, Sensitivities }
+import ./series { Value }
+
+pub type Target = F64 where it > 0.0 and it.is_finite(), "must be finite and above 0"
+pub type Tolerance = F64 where it >= 0.0 and it.is_finite(), "must be finite and at least 0"
+pub type SpreadLimit = F64 where it >= 1.0, "must be at least 1"
+pub type SensitivityLimit = F64 where it >= 0.0, "must be at least 0"
+pub type ResultLimit = Int where it >= 1, "must be at least 1"
+
+// The filter that's wanted. A design that's exactly at a limit is allowed.
+pub data Request {
+  // The natural frequency.
+  cutoff_hz: Target,
+  q: Target,
+  // How far the cutoff and Q may each be from their targets, so 0.01 allows 1%.
+  tolerance: Tolerance,
+  // The limit on the ratio of the larger resistor to the smaller, and likewise for the capacitors.
+  max_spread: SpreadLimit,
+  // The limit on the magnitude of Q's sensitivity to any one component. A capacitor's is always
+  // 0.5, so no design meets a limit below that.
+  max_sensitivity: SensitivityLimit,
+  // The limit on Q's sensitivity to the amplifier's gain, if there is one.
+  max_gain_sensitivity: SensitivityLimit? = none,
+  // The most designs to return.
+  max_results: ResultLimit = 10,
+}
+
+// A choice of parts, and what it achieves.
+pub data Design {
+  parts: Parts,
+  // The natural frequency.
+  cutoff_hz: F64,
+  q: F64,
+  // Relative to the target, so -0.01 is 1% low.
+  cutoff_error: F64,
+  // Relative to the target, so -0.01 is 1% low.
+  q_error: F64,
+  // The sum of the two errors' magnitudes.
+  combined_error: F64,
+  sensitivities: Sensitivities,
+}
+
+pub fn Request.cutoff_error(self, parts: Parts) -> F64 { parts.cutoff_hz() / @cutoff_hz - 1.0 }
+
+fn Request.q_error(self, parts: Parts) -> F64 { parts.q() / @q - 1.0 }
+
+pub fn Request.combined_error(self, parts: Parts) -> F64 {
+  @cutoff_error(parts).abs() + @q_error(parts).abs()
+}
+
+pub fn Request.allows_spread(self, a: Value, b: Value) -> Bool {
+  F64(max(a, b)) / F64(min(a, b)) <= @max_spread
+}
+
+fn Request.allows_error(self, error: F64) -> Bool { error.abs() <= @tolerance }
+
+fn Request.allows_sensitivities(self, found: Sensitivities) -> Bool {
+  if @max_gain_sensitivity is some(limit) and not (found.gain.abs() <= limit) { return false }
+  [found.r1, found.r2, found.c1, found.c2].all(each => each.abs() <= @max_sensitivity)
+}
+
+// Returns the design that these parts make, or none if it breaks one of the request's limits.
+pub fn Request.judge(self, parts: Parts) -> Design? {
+  if not @allows_spread(parts.r1_milliohms, parts.r2_milliohms) { return none }
+  if not @allows_spread(parts.c1_femtofarads, parts.c2_femtofarads) { return none }
+
+  cutoff_error = @cutoff_error(parts)
+  q_error = @q_error(parts)
+  if not @allows_error(cutoff_error) or not @allows_error(q_error) { return none }
+
+  // Differentiating costs the most, so it comes last.
+  sensitivities = parts.sensitivities()
+  if not @allows_sensitivities(sensitivities) { return none }
+
+  Design {
+    parts,
+    cutoff_hz: parts.cutoff_hz(),
+    q: parts.q(),
+    cutoff_error,
+    q_error,
+    combined_error: @combined_error(parts),
+    sensitivities,
+  }
+}

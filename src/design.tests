@@ -1,0 +1,56 @@
+// 1k, 4k, 100n and 1n give 7957.7 Hz, a Q of 4 and a gain sensitivity of 20.
+const sample = Parts {
+  r1_milliohms: 1_000_000,
+  r2_milliohms: 4_000_000,
+  c1_femtofarads: 100_000_000,
+  c2_femtofarads: 1_000_000,
+}
+
+const loose = Request {
+  cutoff_hz: 8_000.0,
+  q: 3.2,
+  tolerance: 1_000.0,
+  max_spread: 1_000.0,
+  max_sensitivity: 1.0,
+}
+
+fn Request.accepts(self, parts: Parts) -> Bool { @judge(parts) is not none }
+
+test "a design reports what it achieves, and its signed errors" {
+  design = loose.judge(sample) else panic("the sample meets the request")
+  expect design.parts == sample and design.sensitivities.gain == 20.0
+  expect design.cutoff_hz.to_fixed(3) == "7957.747" and design.q == 4.0
+  expect design.cutoff_error.to_fixed(6) == "-0.005282" and design.q_error == 0.25
+  expect design.combined_error.to_fixed(6) == "0.255282"
+}
+
+test "the tolerance applies to each error by itself, on both sides" {
+  expect Request { ..loose, tolerance: 0.25 }.accepts(sample)
+  expect not Request { ..loose, tolerance: 0.249 }.accepts(sample)
+  expect not Request { ..loose, tolerance: 0.25, q: 5.4 }.accepts(sample)
+  expect not Request { ..loose, tolerance: 0.25, cutoff_hz: each(6_300.0, 10_700.0) }.accepts(
+    sample
+  )
+}
+
+test "a spread may be exactly at the limit, whichever part is larger" {
+  (a, b) = each((2_200_000, 10_340_000), (10_340_000, 2_200_000))
+  parts = each(
+    Parts { r1_milliohms: a, r2_milliohms: b, c1_femtofarads: a, c2_femtofarads: a },
+    Parts { r1_milliohms: a, r2_milliohms: a, c1_femtofarads: a, c2_femtofarads: b },
+  )
+
+  expect Request { ..loose, max_spread: 4.7 }.accepts(parts)
+  expect not Request { ..loose, max_spread: 4.699999 }.accepts(parts)
+}
+
+test "a component sensitivity of 0.5 is always met, and less never is" (parts: Parts) {
+  open = Request { ..loose, tolerance: 1e30, max_spread: F64.infinity() }
+  expect Request { ..open, max_sensitivity: 0.5 }.accepts(parts)
+  expect not Request { ..open, max_sensitivity: 0.499999 }.accepts(parts)
+}
+
+test "the gain sensitivity has a limit of its own" {
+  expect Request { ..loose, max_gain_sensitivity: 20.0 }.accepts(sample)
+  expect not Request { ..loose, max_gain_sensitivity: 19.999 }.accepts(sample)
+}
