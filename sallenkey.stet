@@ -3,7 +3,9 @@
 import io
 import system
 
-import ./src/series { Component, Flaw, Value }
+import ./src/design { Design, Request }
+import ./src/search { Canceled }
+import ./src/series { Component, Flaw, Series, Value }
 
 // Why the tables couldn't be loaded.
 pub type LoadError =
@@ -25,7 +27,7 @@ LoadError is Shown {
 }
 
 // The values that can be bought. A catalog never changes, so several threads may search it at once.
-pub type Catalog { resistors: List<Value>, capacitors: List<Value> }
+pub type Catalog { resistors: Series, capacitors: Series }
 
 // Reads series tables. Each kind of component may take any value that one of its files lists.
 export fn Catalog.load(resistor_paths: [Text], capacitor_paths: [Text]) waits -> Catalog
@@ -42,7 +44,13 @@ export fn Catalog.resistors_milliohms(self) -> List<Value> { @resistors }
 // Returns the capacitances that were loaded, in ascending order with no repeats.
 export fn Catalog.capacitors_femtofarads(self) -> List<Value> { @capacitors }
 
-fn load_values(paths: [Text], component: Component) -> List<Value> fails LoadError {
+// Returns the best designs that meet the request, with the smallest combined error first. The list
+// is empty if there are none.
+export fn Catalog.search(self, request: Request) waits -> List<Design> fails Canceled {
+  search.best_designs(@resistors, @capacitors, request)
+}
+
+fn load_values(paths: [Text], component: Component) -> Series fails LoadError {
   if paths.is_empty() { fail :no_tables(component) }
 
   var values = List<Value>()
@@ -51,7 +59,5 @@ fn load_values(paths: [Text], component: Component) -> List<Value> fails LoadErr
     values.append(series.parse(text, component) catch flaw { fail :malformed(path, flaw) })
   }
 
-  values.sort()
-  values.dedup()
-  values
+  series.in_order(values)
 }

@@ -46,3 +46,18 @@ test "a failing disk never gives part of a catalog" {
     expect catalog.resistors.size == 5 and catalog.capacitors.size == 4
   })
 }
+
+test "a search draws on every table that was loaded" {
+  request = Request {
+    cutoff_hz: 18_680.0,
+    q: 0.9,
+    tolerance: 0.02,
+    max_spread: 5.0,
+    max_sensitivity: 0.5,
+  }
+
+  found = Catalog.load(["r.txt", "more-r.txt"], ["c.txt"]).search(request)
+  expect found.map(design => (design.parts.r1_milliohms, design.parts.r2_milliohms))
+    == [(1_000_000, 3_300_000)]
+  expect Catalog.load(["r.txt"], ["c.txt"]).search(request).is_empty()
+}

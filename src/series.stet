@@ -6,6 +6,15 @@ import decimal
 // exactly 10. The range ends at 1 TΩ or 1 F, below which every value converts to a float exactly.
 pub type Value = Int where 1 <= it <= 1_000_000_000_000_000
 
+// Values in ascending order, with no repeats.
+pub type Series = List<Value> where every i in 1..it.size { it[i - 1] < it[i] }
+
+pub fn in_order(take values: List<Value>) -> Series {
+  values.sort()
+  values.dedup()
+  values
+}
+
 // `places` is how many decimal places of an ohm or a farad a Value counts.
 pub table Component | places: Int | description: Str {
   resistor          | 3           | "a resistance in whole milliohms, from 1m to 1000G"

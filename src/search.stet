@@ -1,0 +1,74 @@
+// Searches the combinations of values, skipping only those that can't be among the best.
+
+import parallel
+import tasks
+
+import ./circuit { Parts }
+import ./design { Design, Request }
+import ./series { Series, Value }
+import ./shortlist { Shortlist }
+
+// The search was stopped before it had tried everything.
+pub data Canceled {}
+
+pub Canceled is Shown {
+  fn text(self) -> Text { "the search was canceled" }
+}
+
+// There's a round for each C1, which tries each C2 in parallel. What one round finds narrows the
+// search in the next.
+pub fn best_designs(resistors: Series, capacitors: Series, request: Request) -> List<Design>
+    fails Canceled {
+  var shortlist = Shortlist.new(request.max_results)
+  for c1 in capacitors {
+    if not tasks.yield_now() { fail Canceled {} }
+
+    found = parallel.map(capacitors, c2 => {
+      best_with_capacitors(resistors, c1, c2, request, shortlist.branch())
+    })
+
+    for design in found.flatten() { shortlist.offer(design) }
+  }
+
+  shortlist.best_first()
+}
+
+// Swapping the resistors leaves the cutoff and Q as they were, and the gain sensitivity is lower
+// with the smaller one as R1. So that's the only order that's tried.
+fn best_with_capacitors(
+  resistors: Series,
+  c1: Value,
+  c2: Value,
+  request: Request,
+  take shortlist: Shortlist,
+) -> List<Design> {
+  if not request.allows_spread(c1, c2) { return [] }
+
+  // The cutoff falls as either resistor grows. So the values of R2 that are near enough to the
+  // target form a run, whose end only moves down as R1 moves up.
+  var end = resistors.size
+  for start, r1 in resistors {
+    if start >= end { break }
+
+    for at in reverse start..end {
+      parts = Parts {
+        r1_milliohms: r1,
+        r2_milliohms: resistors[at],
+        c1_femtofarads: c1,
+        c2_femtofarads: c2,
+      }
+
+      reach = min(request.tolerance, shortlist.bar)
+      cutoff_error = request.cutoff_error(parts)
+      if cutoff_error > reach { break }
+
+      if cutoff_error < -reach {
+        end = at
+      } else if request.combined_error(parts) <= shortlist.bar {
+        if request.judge(parts) is some(design) { shortlist.offer(design) }
+      }
+    }
+  }
+
+  shortlist.best_first()
+}
