@@ -73,6 +73,6 @@ pub fn Parts.sensitivities(self) -> Sensitivities {
   }
 }
 
-// A capacitor's sensitivity is exactly 0.5, but it can be computed as 0.5000000000000001, and a
-// limit of 0.5 would then reject designs at random. Adding zero turns -0 into 0.
-fn without_noise(sensitivity: F64) -> F64 { (sensitivity * 1e12).round() / 1e12 + 0.0 }
+// Rounds to 12 decimal places, so that a figure that's exactly at its limit isn't rejected at
+// random, as when 0.5 is computed as 0.5000000000000001. Adding zero turns -0 into 0.
+pub fn without_noise(figure: F64) -> F64 { (figure * 1e12).round() / 1e12 + 0.0 }

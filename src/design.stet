@@ -1,6 +1,6 @@
 // What an engineer asks for, and whether a choice of parts meets it.
 
-import ./circuit { Parts, Sensitivities }
+import ./circuit { Parts, Sensitivities, without_noise }
 import ./series { Value }
 
 pub type Target = F64 where it > 0.0 and it.is_finite(), "must be finite and above 0"
@@ -35,7 +35,7 @@ pub data Design {
   q: F64,
   // Relative to the target, so -0.01 is 1% low.
   cutoff_error: F64,
-  // Relative to the target, so -0.01 is 1% low.
+  // Relative to the target, so -0.01 is 1% low. It's rounded to 12 decimal places.
   q_error: F64,
   // The sum of the two errors' magnitudes.
   combined_error: F64,
@@ -44,7 +44,9 @@ pub data Design {
 
 pub fn Request.cutoff_error(self, parts: Parts) -> F64 { parts.cutoff_hz() / @cutoff_hz - 1.0 }
 
-fn Request.q_error(self, parts: Parts) -> F64 { parts.q() / @q - 1.0 }
+// Standard values can give a round Q, such as 5.5, that's exactly at the tolerance. They can't give
+// a round cutoff, which has pi in it.
+fn Request.q_error(self, parts: Parts) -> F64 { without_noise(parts.q() / @q - 1.0) }
 
 pub fn Request.combined_error(self, parts: Parts) -> F64 {
   @cutoff_error(parts).abs() + @q_error(parts).abs()

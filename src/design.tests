@@ -33,6 +33,17 @@ test "the tolerance applies to each error by itself, on both sides" {
   )
 }
 
+test "a Q of exactly 5.5 is within 10% of 5" {
+  parts = Parts {
+    r1_milliohms: 18_000_000,
+    r2_milliohms: 22_000_000,
+    c1_femtofarads: 220_000_000,
+    c2_femtofarads: 1_800_000,
+  }
+
+  expect Request { ..loose, cutoff_hz: 440.0, q: 5.0, tolerance: 0.1 }.accepts(parts)
+}
+
 test "a spread may be exactly at the limit, whichever part is larger" {
   (a, b) = each((2_200_000, 10_340_000), (10_340_000, 2_200_000))
   parts = each(
