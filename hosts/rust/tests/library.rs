@@ -1,0 +1,261 @@
+//! Tests the built library, with real files and real threads.
+
+use std::f64::consts::TAU;
+use std::future::{poll_fn, Future};
+use std::task::Poll;
+use std::{fs, thread};
+use stet_sallenkey::{stet, Catalog, Design, LoadError, Parts, Request, SystemFsError};
+
+fn table(name: &str) -> String {
+    format!("{}/../../tables/{name}.txt", env!("CARGO_MANIFEST_DIR"))
+}
+
+fn load(resistors: String, capacitors: String) -> Catalog {
+    stet::block_on(Catalog::load(&[resistors], &[capacitors])).unwrap()
+}
+
+fn search(catalog: &Catalog, request: &Request) -> Vec<Design> {
+    stet::block_on(catalog.search(request)).unwrap()
+}
+
+fn request(cutoff_hz: f64, q: f64, tolerance: f64, max_spread: f64) -> Request {
+    Request::with_defaults(cutoff_hz, q, tolerance, max_spread, 0.5)
+}
+
+/// Writes and loads tables as large as a real range gets: E192 resistors from 1 ohm to 10M, and
+/// 24 capacitors a decade from 1p to 1m. Each test uses its own `name`, since they run together.
+fn widest_catalog(name: &str) -> Catalog {
+    let write = |kind: &str, steps: i32, decades: std::ops::Range<i32>| {
+        let mut text = String::new();
+        for decade in decades {
+            for step in 0..steps {
+                text += &format!("{:.2}e{decade}\n", 10f64.powf(step as f64 / steps as f64));
+            }
+        }
+
+        let path = format!("{}/{name}-{kind}.txt", env!("CARGO_TARGET_TMPDIR"));
+        fs::write(&path, text).unwrap();
+        path
+    };
+
+    load(write("r", 192, 0..7), write("c", 24, -12..-3))
+}
+
+/// Returns the parts' combined error, or none if they break a limit. It uses the textbook's
+/// formulas, and nothing of the library's.
+fn textbook_error(parts: &Parts, request: &Request) -> Option<f64> {
+    let spread = |a: i64, b: i64| a.max(b) as f64 / a.min(b) as f64;
+    let (r1, r2) = (
+        parts.r1_milliohms as f64 / 1e3,
+        parts.r2_milliohms as f64 / 1e3,
+    );
+    let (c1, c2) = (
+        parts.c1_femtofarads as f64 / 1e15,
+        parts.c2_femtofarads as f64 / 1e15,
+    );
+    let root = (r1 * r2 * c1 * c2).sqrt();
+    let q = root / (c2 * (r1 + r2));
+    let cutoff_error = (1.0 / (TAU * root) / request.cutoff_hz - 1.0).abs();
+    let q_error = (q / request.q - 1.0).abs();
+    let gain_sensitivity = q * q * (1.0 + r1 / r2);
+
+    // A Q can be exactly at the tolerance, where this function's own rounding mustn't decide.
+    let is_allowed = cutoff_error <= request.tolerance
+        && q_error <= request.tolerance + 1e-14
+        && spread(parts.r1_milliohms, parts.r2_milliohms) <= request.max_spread
+        && spread(parts.c1_femtofarads, parts.c2_femtofarads) <= request.max_spread
+        && request.max_sensitivity >= 0.5
+        && gain_sensitivity <= request.max_gain_sensitivity.unwrap_or(f64::INFINITY);
+    is_allowed.then_some(cutoff_error + q_error)
+}
+
+fn assert_keeps_the_rules(catalog: &Catalog, request: &Request, designs: &[Design]) {
+    let resistors = catalog.resistors_milliohms().unwrap();
+    let capacitors = catalog.capacitors_femtofarads().unwrap();
+    assert!(designs.is_sorted_by_key(|design| design.combined_error));
+    for design in designs {
+        let parts = &design.parts;
+        assert!(resistors.contains(&parts.r1_milliohms) && resistors.contains(&parts.r2_milliohms));
+        assert!(capacitors.contains(&parts.c1_femtofarads));
+        assert!(capacitors.contains(&parts.c2_femtofarads));
+
+        let error = textbook_error(parts, request).expect("the design is within every limit");
+        assert!((error - design.combined_error).abs() < 1e-12, "{design:?}");
+    }
+}
+
+/// Returns the errors of all the allowed designs, smallest first. A circuit and the one with its
+/// resistors swapped count once, and are allowed if either is.
+fn every_error(catalog: &Catalog, request: &Request) -> Vec<f64> {
+    let resistors = catalog.resistors_milliohms().unwrap();
+    let capacitors = catalog.capacitors_femtofarads().unwrap();
+    let mut errors = Vec::new();
+    for (at, &a) in resistors.iter().enumerate() {
+        for &b in &resistors[at..] {
+            for &c1_femtofarads in &capacitors {
+                for &c2_femtofarads in &capacitors {
+                    let error = |r1_milliohms, r2_milliohms| {
+                        let parts = Parts {
+                            r1_milliohms,
+                            r2_milliohms,
+                            c1_femtofarads,
+                            c2_femtofarads,
+                        };
+                        textbook_error(&parts, request)
+                    };
+                    errors.extend(error(a, b).or(error(b, a)));
+                }
+            }
+        }
+    }
+
+    errors.sort_by(f64::total_cmp);
+    errors
+}
+
+#[test]
+fn it_finds_what_the_textbook_does_by_trying_everything() {
+    let catalog = load(table("resistors-e24"), table("capacitors-e12"));
+    for base in [
+        request(1_000.0, 0.7071, 0.01, 10.0),
+        request(50.0, 0.5412, 0.02, 1.2),
+        request(20_000.0, 1.3066, 0.05, 22.0),
+        request(440.0, 5.0, 0.1, f64::INFINITY),
+        Request {
+            max_gain_sensitivity: Some(0.777),
+            ..request(3_400.0, 0.7071, 0.03, 10.0)
+        },
+    ] {
+        let expected = every_error(&catalog, &base);
+        assert!(!expected.is_empty(), "{base:?}");
+
+        for max_results in [1, 25, i64::MAX] {
+            let request = Request {
+                max_results,
+                ..base.clone()
+            };
+            let designs = search(&catalog, &request);
+            assert_keeps_the_rules(&catalog, &request, &designs);
+            assert_eq!(
+                designs.len(),
+                expected.len().min(max_results as usize),
+                "{request:?}"
+            );
+            for (design, error) in designs.iter().zip(&expected) {
+                assert!((design.combined_error - error).abs() < 1e-12, "{request:?}");
+            }
+        }
+    }
+}
+
+#[test]
+fn threads_that_share_a_catalog_get_what_each_would_alone() {
+    let catalog = load(table("resistors-e96"), table("capacitors-e12"));
+    let requests: Vec<_> = (1..=8)
+        .map(|n| request(500.0 * n as f64, 0.8, 0.02, 10.0))
+        .collect();
+    let one_thread = || stet::Limits::new().loop_threads(1);
+    let alone: Vec<_> = requests
+        .iter()
+        .map(|r| one_thread().run(|| search(&catalog, r)))
+        .collect();
+
+    thread::scope(|scope| {
+        for (request, expected) in requests.iter().zip(&alone) {
+            assert_eq!(expected.len(), 10);
+            scope.spawn(|| assert_eq!(search(&catalog, request), *expected));
+        }
+    });
+}
+
+#[test]
+fn the_widest_tables_are_searched_even_with_no_real_limits() {
+    let catalog = widest_catalog("widest");
+    assert_eq!(catalog.resistors_milliohms().unwrap().len(), 1344);
+    assert_eq!(catalog.capacitors_femtofarads().unwrap().len(), 216);
+
+    for (tolerance, max_spread) in [(0.01, 10.0), (10.0, f64::INFINITY)] {
+        let request = Request {
+            max_results: 1000,
+            ..request(1e3, 0.7071, tolerance, max_spread)
+        };
+        let designs = search(&catalog, &request);
+        assert_eq!(designs.len(), 1000);
+        assert_keeps_the_rules(&catalog, &request, &designs);
+    }
+}
+
+#[test]
+fn a_long_search_yields_and_can_be_dropped() {
+    let catalog = widest_catalog("dropped");
+    let request = request(1e3, 0.7071, 0.01, f64::INFINITY);
+    let mut pending = Box::pin(catalog.search(&request));
+    let first_poll = stet::block_on(poll_fn(|context| {
+        Poll::Ready(pending.as_mut().poll(context))
+    }));
+    assert!(first_poll.is_pending());
+
+    drop(pending);
+    assert_eq!(search(&catalog, &request).len(), 10);
+}
+
+#[test]
+fn a_request_that_makes_no_sense_is_rejected() {
+    let catalog = load(table("resistors-e24"), table("capacitors-e6"));
+    let good = || request(1_000.0, 0.7071, 0.05, 10.0);
+    for bad in [
+        Request {
+            cutoff_hz: 0.0,
+            ..good()
+        },
+        Request {
+            cutoff_hz: f64::INFINITY,
+            ..good()
+        },
+        Request {
+            q: f64::NAN,
+            ..good()
+        },
+        Request {
+            tolerance: -0.01,
+            ..good()
+        },
+        Request {
+            max_spread: 0.9,
+            ..good()
+        },
+        Request {
+            max_spread: f64::NAN,
+            ..good()
+        },
+        Request {
+            max_sensitivity: f64::NAN,
+            ..good()
+        },
+        Request {
+            max_gain_sensitivity: Some(-1.0),
+            ..good()
+        },
+        Request {
+            max_results: 0,
+            ..good()
+        },
+    ] {
+        match stet::block_on(catalog.search(&bad)) {
+            Err(stet::Error::Call(error)) => {
+                assert_eq!(error.kind, stet::ErrorKind::InvalidArgument)
+            }
+            other => panic!("{bad:?} gave {other:?}"),
+        }
+    }
+}
+
+#[test]
+fn a_missing_table_arrives_as_a_load_error() {
+    match stet::block_on(Catalog::load(&[table("resistors-e24")], &[table("gone")])) {
+        Err(stet::Error::Failed(LoadError::Unreadable { path, reason })) => {
+            assert_eq!((path, reason), (table("gone"), SystemFsError::Missing));
+        }
+        other => panic!("{:?}", other.err()),
+    }
+}
