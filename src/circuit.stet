@@ -33,6 +33,9 @@ pub data Sensitivities {
   gain: F64,
 }
 
+// The magnitude of Q's sensitivity to either capacitor, whatever the parts are.
+pub const capacitor_sensitivity = 0.5
+
 // A milliohm times a femtofarad is an attosecond.
 const attoseconds_per_second = 1e18
 

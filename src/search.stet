@@ -3,7 +3,7 @@
 import parallel
 import tasks
 
-import ./circuit { Parts }
+import ./circuit { Parts, capacitor_sensitivity }
 import ./design { Design, Request }
 import ./series { Series, Value }
 import ./shortlist { Shortlist }
@@ -19,6 +19,9 @@ pub Canceled is Shown {
 // search in the next.
 pub fn best_designs(resistors: Series, capacitors: Series, request: Request) -> List<Design>
     fails Canceled {
+  // Every design would be rejected, and with no finds to narrow it, the search could take minutes.
+  if request.max_sensitivity < capacitor_sensitivity { return [] }
+
   var shortlist = Shortlist.new(request.max_results)
   for c1 in capacitors {
     if not tasks.yield_now() { fail Canceled {} }

@@ -2,6 +2,7 @@
 
 use std::f64::consts::TAU;
 use std::future::{poll_fn, Future};
+use std::pin::Pin;
 use std::task::Poll;
 use std::{fs, thread};
 use stet_sallenkey::{stet, Catalog, Design, LoadError, Parts, Request, SystemFsError};
@@ -16,6 +17,12 @@ fn load(resistors: String, capacitors: String) -> Catalog {
 
 fn search(catalog: &Catalog, request: &Request) -> Vec<Design> {
     stet::block_on(catalog.search(request)).unwrap()
+}
+
+fn poll_once<F: Future>(mut future: Pin<&mut F>) -> Poll<F::Output> {
+    stet::block_on(poll_fn(|context| {
+        Poll::Ready(future.as_mut().poll(context))
+    }))
 }
 
 fn request(cutoff_hz: f64, q: f64, tolerance: f64, max_spread: f64) -> Request {
@@ -186,14 +193,22 @@ fn the_widest_tables_are_searched_even_with_no_real_limits() {
 }
 
 #[test]
+fn a_sensitivity_that_nothing_meets_is_answered_without_a_search() {
+    let catalog = widest_catalog("unmeetable");
+    let request = Request {
+        max_sensitivity: 0.4,
+        ..request(1e3, 0.7071, 5.0, f64::INFINITY)
+    };
+    let mut pending = Box::pin(catalog.search(&request));
+    assert!(matches!(poll_once(pending.as_mut()), Poll::Ready(Ok(designs)) if designs.is_empty()));
+}
+
+#[test]
 fn a_long_search_yields_and_can_be_dropped() {
     let catalog = widest_catalog("dropped");
     let request = request(1e3, 0.7071, 0.01, f64::INFINITY);
     let mut pending = Box::pin(catalog.search(&request));
-    let first_poll = stet::block_on(poll_fn(|context| {
-        Poll::Ready(pending.as_mut().poll(context))
-    }));
-    assert!(first_poll.is_pending());
+    assert!(poll_once(pending.as_mut()).is_pending());
 
     drop(pending);
     assert_eq!(search(&catalog, &request).len(), 10);
