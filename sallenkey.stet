@@ -1,11 +1,14 @@
 // Finds resistors and capacitors that can be bought for a unity-gain Sallen-Key low-pass filter.
 
+must only panic explicitly
+
 import io
 import system
 
 import ./src/design { Design, Request }
-import ./src/search { Canceled }
+import ./src/search { Canceled, all_qualify }
 import ./src/series { Component, Flaw, Series, Value }
+import ./src/shortlist { is_best_first }
 
 // Why the tables couldn't be loaded.
 pub type LoadError =
@@ -47,6 +50,9 @@ export fn Catalog.capacitors_femtofarads(self) -> List<Value> { @capacitors }
 // Returns the best designs that meet the request, with the smallest combined error first. The list
 // is empty if there are none.
 export fn Catalog.search(self, request: Request) waits -> List<Design> fails Canceled {
+  claim if succeeds { all_qualify(result, @resistors, @capacitors, request) }
+  claim if succeeds { is_best_first(result) and result.size <= request.max_results }
+
   search.best_designs(@resistors, @capacitors, request)
 }
 

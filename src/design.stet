@@ -53,7 +53,7 @@ pub fn Request.combined_error(self, parts: Parts) -> F64 {
 }
 
 pub fn Request.allows_spread(self, a: Value, b: Value) -> Bool {
-  F64(max(a, b)) / F64(min(a, b)) <= @max_spread
+  F64(a) / F64(b) <= @max_spread and F64(b) / F64(a) <= @max_spread
 }
 
 fn Request.allows_error(self, error: F64) -> Bool { error.abs() <= @tolerance }
@@ -63,8 +63,52 @@ fn Request.allows_sensitivities(self, found: Sensitivities) -> Bool {
   [found.r1, found.r2, found.c1, found.c2].all(each => each.abs() <= @max_sensitivity)
 }
 
+// The rules below are written from the spec's words. They share only the circuit's equations and
+// the rounding with the code that they judge.
+
+// Whether a design's figures are those of its parts, and its errors those of its figures.
+spec fn is_truthful(design: Design, request: Request) -> Bool {
+  identical(design.cutoff_hz, design.parts.cutoff_hz())
+    and identical(design.q, design.parts.q())
+    and identical(design.sensitivities, design.parts.sensitivities())
+    and identical(design.cutoff_error, design.cutoff_hz / request.cutoff_hz - 1.0)
+    and identical(design.q_error, without_noise(design.q / request.q - 1.0))
+    and identical(design.combined_error, design.cutoff_error.abs() + design.q_error.abs())
+}
+
+spec fn is_within_spread(parts: Parts, limit: F64) -> Bool {
+  F64(parts.r1_milliohms) / F64(parts.r2_milliohms) <= limit
+    and F64(parts.r2_milliohms) / F64(parts.r1_milliohms) <= limit
+    and F64(parts.c1_femtofarads) / F64(parts.c2_femtofarads) <= limit
+    and F64(parts.c2_femtofarads) / F64(parts.c1_femtofarads) <= limit
+}
+
+spec fn is_within_sensitivity(found: Sensitivities, request: Request) -> Bool {
+  found.r1.abs() <= request.max_sensitivity
+    and found.r2.abs() <= request.max_sensitivity
+    and found.c1.abs() <= request.max_sensitivity
+    and found.c2.abs() <= request.max_sensitivity
+    and if request.max_gain_sensitivity is some(limit) { found.gain.abs() <= limit }
+}
+
+spec fn is_within_tolerance(design: Design, tolerance: F64) -> Bool {
+  design.cutoff_error.abs() <= tolerance and design.q_error.abs() <= tolerance
+}
+
+pub spec fn meets(design: Design, request: Request) -> Bool {
+  is_truthful(design, request)
+    and is_within_spread(design.parts, request.max_spread)
+    and is_within_sensitivity(design.sensitivities, request)
+    and is_within_tolerance(design, request.tolerance)
+}
+
 // Returns the design that these parts make, or none if it breaks one of the request's limits.
 pub fn Request.judge(self, parts: Parts) -> Design? {
+  claim if result is some(design) { design.parts == parts and meets(design, self) }
+  claim if result is none {
+    every design: Design { not (design.parts == parts and meets(design, self)) }
+  }
+
   if not @allows_spread(parts.r1_milliohms, parts.r2_milliohms) { return none }
   if not @allows_spread(parts.c1_femtofarads, parts.c2_femtofarads) { return none }
 

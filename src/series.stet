@@ -10,6 +10,8 @@ pub type Value = Int where 1 <= it <= 1_000_000_000_000_000
 pub type Series = List<Value> where every i in 1..it.size { it[i - 1] < it[i] }
 
 pub fn in_order(take values: List<Value>) -> Series {
+  claim every value: Value { result.has(value) == (old values).has(value) }
+
   values.sort()
   values.dedup()
   values
