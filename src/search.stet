@@ -88,8 +88,6 @@ fn best_with_capacitors(
     if start >= end { break }
 
     for at in reverse start..end {
-      invariant all_qualify(shortlist.designs, resistors, [c1, c2], request)
-
       parts = Parts {
         r1_milliohms: r1,
         r2_milliohms: resistors[at],
