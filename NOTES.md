@@ -23,3 +23,16 @@
 5. The designs come best first, by combined error.
 6. No design that meets my limits is left out in favor of a worse one, or while there's room for it.
 7. The cutoff, Q and sensitivities that I'm shown are those of the circuit that I'd build.
+
+## Other rules
+- A figure that's exactly at its limit is allowed. The limits on spread and sensitivity may be
+  infinite.
+- R1 is never larger than R2. Swapping them gives the same cutoff and Q with a higher gain
+  sensitivity, so that design isn't listed as well.
+- Designs with equal errors are ordered by R1, R2, C1 and then C2, smallest first. Those that differ
+  only in impedance, such as 1k with 100n and 10k with 10n, are all listed.
+- Each kind of component needs at least one table. Its tables are merged, and repeats count once.
+- A table that's unreadable, lists nothing or has a bad value fails the whole load. The error names
+  the file, and for a bad value its line.
+- A value is a whole number of milliohms up to 1 TΩ, or of femtofarads up to 1 F. Anything else is
+  refused and never rounded, and so are commas, unit letters and the form 4k7.

@@ -1,3 +1,105 @@
 # Sallen-Key Value Finder
-A library for Rust programs that finds standard resistor and capacitor values for a unity-gain
-Sallen-Key low-pass filter.
+A library for Rust programs that finds resistors and capacitors that you can buy for a unity-gain
+Sallen-Key low-pass filter. It reads series tables from files, searches their combinations on all
+cores, and returns the best designs with their cutoff, Q and sensitivities.
+
+    in ── R1 ──┬── R2 ──┬── buffer ──┬── out      cutoff = 1 / (2π √(R1 R2 C1 C2))
+               │        C2           │
+               │      ground         │            Q = √(R1 R2 C1 C2) / (C2 (R1 + R2))
+               └──────── C1 ─────────┘
+
+## Try it
+Build the crate, and run the small caller in hosts/rust. After the two tables, it takes the cutoff
+in hertz, Q, the tolerance, and the limits on spread, on sensitivity and, optionally, on gain
+sensitivity.
+
+```sh
+stet build --lib rust sallenkey.stet -o dist/rust
+cargo run --quiet --manifest-path hosts/rust/Cargo.toml -- \
+  tables/resistors-e96.txt tables/capacitors-e12.txt 1000 0.7071 0.01 10 0.5
+```
+```text
+    R1     R2     C1     C2  cutoff Hz       Q   error   S(R1)   S(R2)   S(C1)   S(C2) S(gain)
+  3.4k  19.1k    39n    10n    1000.07  0.7073  0.036%   0.349  -0.349   0.500  -0.500   0.589
+   34k   191k   3.9n     1n    1000.07  0.7073  0.036%   0.349  -0.349   0.500  -0.500   0.589
+ 2.74k   7.5k    56n    22n    1000.25  0.7063  0.138%   0.232  -0.232   0.500  -0.500   0.681
+ 27.4k    75k   5.6n   2.2n    1000.25  0.7063  0.138%   0.232  -0.232   0.500  -0.500   0.681
+  274k   750k   560p   220p    1000.25  0.7063  0.138%   0.232  -0.232   0.500  -0.500   0.681
+```
+
+## Call it
+Add `stet_sallenkey = { path = "dist/rust" }` to your dependencies, with the path from your crate.
+
+```rust
+use stet_sallenkey::{stet, Catalog, Request};
+
+fn main() -> Result<(), Box<dyn std::error::Error>> {
+    // Any executor will do in place of block_on.
+    stet::block_on(async {
+        let resistors = ["tables/resistors-e96.txt".to_string()];
+        let capacitors = ["tables/capacitors-e12.txt".to_string()];
+        let catalog = Catalog::load(&resistors, &capacitors).await?;
+
+        let request = Request {
+            cutoff_hz: 1000.0,
+            q: 0.7071,
+            tolerance: 0.01, // The cutoff and Q may each be 1% off.
+            max_spread: 10.0,
+            max_sensitivity: 0.5,
+            max_gain_sensitivity: Some(1.0),
+            max_results: 3,
+        };
+        for design in catalog.search(&request).await? {
+            println!("{:?}: {:.2} Hz, Q {:.4}", design.parts, design.cutoff_hz, design.q);
+        }
+        Ok(())
+    })
+}
+```
+
+- Parts come back as whole milliohms and femtofarads, so they're exactly the tables' values.
+- The cutoff is the natural frequency. The combined error is the sum of the magnitudes of the
+  relative errors in cutoff and Q. If nothing meets the request, the list is empty.
+- **A `max_sensitivity` below 0.5 rejects every design,** since Q's sensitivity to each capacitor is
+  always ±0.5 in this circuit, and to each resistor it's less. To get sturdier designs, lower
+  `max_gain_sensitivity`, which limits Q's sensitivity to the amplifier's gain.
+- Loading blocks the polling thread while it reads. A search yields between rounds, and dropping its
+  future cancels it. Several threads may search one catalog at once.
+- With 1,344 resistors and 216 capacitors, a search at 1% takes 0.04 to 0.2 s on four cores. One at
+  a tolerance of 100% or more can take seconds, or minutes if its limits reject nearly everything.
+
+## Tables
+A table is a text file that lists **every value, in every decade,** in ohms or farads. So it can be a
+standard series, or just what you have in stock. tables/ has E24 and E96 resistors, and E6 and E12
+capacitors.
+
+```text
+# White space separates values. The prefixes are p, n, u or µ, m, k or K, M and G.
+470 1k 2.2k 4.7e3
+1M
+```
+
+## What's proved
+These hold for every catalog and request, of every list that a search returns:
+- Each part is one of the catalog's values for its kind. Filling the catalog from the files is only
+  tested.
+- The ratio of the resistors, and that of the capacitors, is within the spread limit.
+- Each reported sensitivity is within its limit, and both errors are within the tolerance.
+- The designs are sorted by combined error, and there are at most `max_results`.
+- The reported figures are what src/circuit.stet computes for those parts, and the errors follow
+  from the figures and the targets.
+
+It's also proved that a combination that's judged is rejected only if it breaks a limit, and that no
+index or sum in the library's own code can panic. The comparisons are of 64-bit floats, with the
+sensitivities and Q's error rounded to 12 decimal places.
+
+## What's only tested
+- That the equations are the circuit's. They're compared with its node equations, and with the
+  textbook's sensitivities.
+- That the designs returned are the best, and none is missing or repeated. The search is compared
+  with trying every combination, once in Stet and once with separate formulas in Rust.
+- Reading tables, canceling, searching from several threads, and the Rust caller. test/hosts.sh runs
+  the Rust tests.
+
+A request's numbers are checked at run time, and one that's out of range or NaN is rejected as
+`InvalidArgument`.
