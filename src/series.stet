@@ -72,18 +72,75 @@ fn parse_value(word: Str, component: Component) -> Value? {
   Value.of(try decimal.from_digits(try digits.to_int(), exponent + power, component.places))
 }
 
+// The words of a line that come before any comment.
+spec fn words_of(line: [u8]) -> List<List<u8>> { line.cut('#').0.word_list() }
+
+// Every word of a real text passes this test, which lets a claim hand it to `parse_value`.
+spec fn value_of(word: [u8], component: Component) -> Value? {
+  if word.size <= Size.max_items() and is_utf8(word) { parse_value(word, component) } else { none }
+}
+
+spec fn line_lists(line: [u8], component: Component, value: Value) -> Bool {
+  any word in words_of(line) { value_of(word, component) == value }
+}
+
+spec fn has_only_values(line: [u8], component: Component) -> Bool {
+  every word in words_of(line) { value_of(word, component) is not none }
+}
+
+// Whether one of the table's words is this value.
+pub spec fn lists(text: Str, component: Component, value: Value) -> Bool {
+  any line in text.lines() { line_lists(line, component, value) }
+}
+
+// Whether the text has at least one word, and all of its words are values.
+pub spec fn is_table(text: Str, component: Component) -> Bool {
+  (any line in text.lines() { words_of(line).size > 0 })
+    and every line in text.lines() { has_only_values(line, component) }
+}
+
 // Returns the values in the order that they're written. White space separates them, and # begins a
 // comment. A comma is refused, because 4,7k could mean one value or two.
 pub fn parse(text: Str, component: Component) -> List<Value> fails Flaw {
+  claim succeeds == is_table(text, component)
+  claim if succeeds {
+    every value: Value { result.has(value) == lists(text, component, value) }
+  }
+
   var values = List<Value>()
-  for index, line in text.lines() {
-    (content, _) = line.cut('#')
-    for word in content.words() {
-      value = parse_value(word, component) else fail :bad_value(index + 1, word, component)
-      values.push(value)
+  lines = text.lines()
+  for index, line in lines {
+    invariant every i in 0..index { has_only_values(lines[i], component) }
+    invariant values.is_empty() == every i in 0..index { words_of(lines[i]).size == 0 }
+    invariant every value: Value {
+      values.has(value) == any i in 0..index { line_lists(lines[i], component, value) }
     }
+
+    values.append(parse_line(line, index + 1, component))
   }
 
   if values.is_empty() { fail :no_values }
+  values
+}
+
+fn parse_line(line: Str, number: Int, component: Component) -> List<Value> fails Flaw {
+  spec words = words_of(line)
+
+  claim succeeds == has_only_values(line, component)
+  claim if succeeds { result.size == words.size }
+  claim if succeeds {
+    every value: Value { result.has(value) == line_lists(line, component, value) }
+  }
+
+  var values = List<Value>()
+  (content, _) = line.cut('#')
+  for word in content.words() {
+    invariant values.size <= words.size and _rest.remaining() == words[values.size..]
+    invariant every i in 0..values.size { value_of(words[i], component) == values[i] }
+
+    prove word == words[values.size]
+    values.push(parse_value(word, component) else fail :bad_value(number, word, component))
+  }
+
   values
 }
