@@ -7,7 +7,7 @@ import system
 
 import ./src/design { Design, Request }
 import ./src/search { Canceled, all_qualify }
-import ./src/series { Component, Flaw, Series, Value }
+import ./src/series { Component, Flaw, Series, Value, is_table, lists }
 import ./src/shortlist { is_best_first }
 
 // Why the tables couldn't be loaded.
@@ -32,9 +32,49 @@ LoadError is Shown {
 // The values that can be bought. A catalog never changes, so several threads may search it at once.
 pub type Catalog { resistors: Series, capacitors: Series }
 
+// Whether a read of one of these files gave a text that lists the value.
+spec fn was_listed(value: Value, paths: [Text], component: Component) -> Bool {
+  any io.read_text(from, _) returned text {
+    lists(text, component, value) and any path in paths { from == system.any_path(path) }
+  }
+}
+
+// Whether a read of this file gave a table, all of whose values are among these.
+spec fn was_loaded(path: Text, values: [Value], component: Component) -> Bool {
+  any io.read_text(from, _) returned text {
+    from == system.any_path(path) and is_table(text, component) and every value: Value {
+      if lists(text, component, value) { values.has(value) }
+    }
+  }
+}
+
+// Whether these are the values that the files listed, with none added and none left out.
+spec fn came_from(values: [Value], paths: [Text], component: Component) -> Bool {
+  (every value in values { was_listed(value, paths, component) })
+    and every path in paths { was_loaded(path, values, component) }
+}
+
+// Whether no file was named, or one of them gave a text that isn't a table.
+spec fn lacks_a_table(paths: [Text], component: Component) -> Bool {
+  paths.is_empty() or any io.read_text(from, _) returned text {
+    not is_table(text, component) and any path in paths { from == system.any_path(path) }
+  }
+}
+
 // Reads series tables. Each kind of component may take any value that one of its files lists.
 export fn Catalog.load(resistor_paths: [Text], capacitor_paths: [Text]) waits -> Catalog
     fails LoadError {
+  // Each kind of component has just the values that its own files listed.
+  claim if succeeds { came_from(result.resistors, resistor_paths, :resistor) }
+  claim if succeeds { came_from(result.capacitors, capacitor_paths, :capacitor) }
+
+  // Good tables that can be read always load.
+  claim succeeds
+    or io.read_text failed _
+    or lacks_a_table(resistor_paths, :resistor)
+    or lacks_a_table(capacitor_paths, :capacitor)
+  claim never uses files except [files.read]
+
   Catalog {
     resistors: load_values(resistor_paths, :resistor),
     capacitors: load_values(capacitor_paths, :capacitor),
@@ -57,10 +97,16 @@ export fn Catalog.search(self, request: Request) waits -> List<Design> fails Can
 }
 
 fn load_values(paths: [Text], component: Component) -> Series fails LoadError {
+  claim if succeeds { came_from(result, paths, component) }
+  claim succeeds or io.read_text failed _ or lacks_a_table(paths, component)
+
   if paths.is_empty() { fail :no_tables(component) }
 
   var values = List<Value>()
-  for path in paths {
+  for at, path in paths {
+    invariant every value in values { was_listed(value, paths, component) }
+    invariant every i in 0..at { was_loaded(paths[i], values, component) }
+
     text = io.read_text(system.any_path(path)) catch e { fail :unreadable(path, e.reason) }
     values.append(series.parse(text, component) catch flaw { fail :malformed(path, flaw) })
   }
