@@ -8,7 +8,7 @@ import system
 import ./src/design { Design, Request }
 import ./src/search { Canceled, all_qualify }
 import ./src/series { Component, Flaw, Series, Value, is_table, lists }
-import ./src/shortlist { is_best_first }
+import ./src/shortlist { has_no_repeats, is_best_first, is_ranked }
 
 // Why the tables couldn't be loaded.
 pub type LoadError =
@@ -92,6 +92,7 @@ export fn Catalog.capacitors_femtofarads(self) -> List<Value> { @capacitors }
 export fn Catalog.search(self, request: Request) waits -> List<Design> fails Canceled {
   claim if succeeds { all_qualify(result, @resistors, @capacitors, request) }
   claim if succeeds { is_best_first(result) and result.size <= request.max_results }
+  claim if succeeds { has_no_repeats(result) and is_ranked(result) }
 
   search.best_designs(@resistors, @capacitors, request)
 }

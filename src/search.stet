@@ -6,7 +6,7 @@ import tasks
 import ./circuit { Parts, capacitor_sensitivity }
 import ./design { Design, Request, meets }
 import ./series { Series, Value }
-import ./shortlist { Shortlist, is_best_first }
+import ./shortlist { Shortlist, has_no_repeats, is_best_first, is_ranked }
 
 // The search was stopped before it had tried everything.
 pub data Canceled {}
@@ -22,16 +22,39 @@ spec fn can_be_bought(parts: Parts, resistors: [Value], capacitors: [Value]) -> 
     and capacitors.has(parts.c2_femtofarads)
 }
 
-// Whether every design is made of the listed values, and meets the request.
+// Whether a design is made of the listed values with the smaller resistor first, and meets the
+// request.
+spec fn qualifies(
+  design: Design,
+  resistors: [Value],
+  capacitors: [Value],
+  request: Request,
+) -> Bool {
+  can_be_bought(design.parts, resistors, capacitors)
+    and design.parts.r1_milliohms <= design.parts.r2_milliohms
+    and meets(design, request)
+}
+
 pub spec fn all_qualify(
   designs: [Design],
   resistors: [Value],
   capacitors: [Value],
   request: Request,
 ) -> Bool {
-  every design in designs {
-    can_be_bought(design.parts, resistors, capacitors) and meets(design, request)
-  }
+  every design in designs { qualifies(design, resistors, capacitors, request) }
+}
+
+// Whether a design qualifies, and has just these capacitors.
+spec fn qualifies_with(
+  design: Design,
+  resistors: [Value],
+  c1: Value,
+  c2: Value,
+  request: Request,
+) -> Bool {
+  design.parts.c1_femtofarads == c1
+    and design.parts.c2_femtofarads == c2
+    and qualifies(design, resistors, [c1, c2], request)
 }
 
 // There's a round for each C1, which tries each C2 in parallel. What one round finds narrows the
@@ -40,13 +63,17 @@ pub fn best_designs(resistors: Series, capacitors: Series, request: Request) -> 
     fails Canceled {
   claim if succeeds { all_qualify(result, resistors, capacitors, request) }
   claim if succeeds { is_best_first(result) and result.size <= request.max_results }
+  claim if succeeds { has_no_repeats(result) and is_ranked(result) }
 
   // Every design would be rejected, and with no finds to narrow it, the search could take minutes.
   if request.max_sensitivity < capacitor_sensitivity { return [] }
 
   var shortlist = Shortlist.new(request.max_results)
-  for c1 in capacitors {
-    invariant all_qualify(shortlist.designs, resistors, capacitors, request)
+  for round, c1 in capacitors {
+    invariant has_no_repeats(shortlist.designs)
+    invariant every kept in shortlist.designs {
+      every later in round..capacitors.size { kept.parts.c1_femtofarads < capacitors[later] }
+    }
 
     if not tasks.yield_now() { fail Canceled {} }
 
@@ -54,10 +81,17 @@ pub fn best_designs(resistors: Series, capacitors: Series, request: Request) -> 
       best_with_capacitors(resistors, c1, c2, request, shortlist.branch())
     })
 
-    for design in found.flatten() {
+    for at, designs in found {
       invariant all_qualify(shortlist.designs, resistors, capacitors, request)
+      invariant has_no_repeats(shortlist.designs)
+      invariant every kept in shortlist.designs {
+        kept.parts.c1_femtofarads < c1
+          or (kept.parts.c1_femtofarads == c1 and every later in at..capacitors.size {
+            kept.parts.c2_femtofarads < capacitors[later]
+          })
+      }
 
-      shortlist.offer(design)
+      shortlist.merge(designs)
     }
   }
 
@@ -75,7 +109,8 @@ fn best_with_capacitors(
 ) -> List<Design> {
   require shortlist.designs.is_empty()
 
-  claim all_qualify(result, resistors, [c1, c2], request)
+  claim every design in result { qualifies_with(design, resistors, c1, c2, request) }
+  claim has_no_repeats(result)
 
   if not request.allows_spread(c1, c2) { return [] }
 
@@ -83,11 +118,16 @@ fn best_with_capacitors(
   // target form a run, whose end only moves down as R1 moves up.
   var end = resistors.size
   for start, r1 in resistors {
-    invariant all_qualify(shortlist.designs, resistors, [c1, c2], request)
-
     if start >= end { break }
 
     for at in reverse start..end {
+      invariant every kept in shortlist.designs { qualifies_with(kept, resistors, c1, c2, request) }
+      invariant every kept in shortlist.designs {
+        kept.parts.r1_milliohms < r1
+          or (kept.parts.r1_milliohms == r1
+            and every later in 0..at { resistors[later] < kept.parts.r2_milliohms })
+      }
+
       parts = Parts {
         r1_milliohms: r1,
         r2_milliohms: resistors[at],

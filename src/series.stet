@@ -138,7 +138,6 @@ fn parse_line(line: Str, number: Int, component: Component) -> List<Value> fails
     invariant values.size <= words.size and _rest.remaining() == words[values.size..]
     invariant every i in 0..values.size { value_of(words[i], component) == values[i] }
 
-    prove word == words[values.size]
     values.push(parse_value(word, component) else fail :bad_value(number, word, component))
   }
 

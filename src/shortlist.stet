@@ -1,5 +1,6 @@
 // Keeps the best of the designs that it's offered.
 
+import ./circuit { Parts }
 import ./design { Design, ResultLimit }
 
 pub type Shortlist {
@@ -14,6 +15,29 @@ pub spec fn is_among(design: Design, designs: [Design]) -> Bool {
   any other in designs { identical(design, other) }
 }
 
+// Whether one design is listed ahead of another: by combined error, and then by R1, R2, C1 and C2.
+pub spec fn outranks(a: Design, b: Design) -> Bool {
+  a.combined_error < b.combined_error
+    or (a.combined_error == b.combined_error and has_smaller_parts(a.parts, b.parts))
+}
+
+spec fn has_smaller_parts(a: Parts, b: Parts) -> Bool {
+  if a.r1_milliohms != b.r1_milliohms { return a.r1_milliohms < b.r1_milliohms }
+  if a.r2_milliohms != b.r2_milliohms { return a.r2_milliohms < b.r2_milliohms }
+  if a.c1_femtofarads != b.c1_femtofarads { return a.c1_femtofarads < b.c1_femtofarads }
+  a.c2_femtofarads < b.c2_femtofarads
+}
+
+pub spec fn has_no_repeats(designs: [Design]) -> Bool {
+  designs.all_distinct(design => design.parts)
+}
+
+pub spec fn is_ranked(designs: [Design]) -> Bool {
+  every j in 0..designs.size {
+    every i in 0..j { outranks(designs[i], designs[j]) }
+  }
+}
+
 pub fn Shortlist.new(room: ResultLimit) -> Shortlist { Shortlist { room } }
 
 // Returns an empty list with the same bar, for a thread to fill and hand back.
@@ -22,6 +46,10 @@ pub fn Shortlist.branch(self) -> Shortlist { Shortlist { room: @room, bar: @bar 
 pub fn Shortlist.offer(edit self, design: Design) {
   claim @room == old @room
   claim every kept in @designs { identical(kept, design) or is_among(kept, old @designs) }
+  claim if has_no_repeats(old @designs)
+      and every kept in old @designs { kept.parts != design.parts } {
+    has_no_repeats(@designs)
+  }
 
   // It's written this way round to keep out a NaN, which couldn't be sorted.
   if not (design.combined_error <= @bar) { return }
@@ -31,6 +59,25 @@ pub fn Shortlist.offer(edit self, design: Design) {
   if @designs.size / 2 >= @room { @trim() }
 }
 
+// Offers each of the designs that a branch found.
+pub fn Shortlist.merge(edit self, found: [Design]) {
+  spec are_new = has_no_repeats(old @designs)
+    and has_no_repeats(found)
+    and every kept in old @designs {
+      every design in found { kept.parts != design.parts }
+    }
+
+  claim @room == old @room
+  claim every kept in @designs { is_among(kept, found) or is_among(kept, old @designs) }
+  claim if are_new { has_no_repeats(@designs) }
+
+  for at, design in found {
+    invariant every kept in @designs { is_among(kept, found[..at]) or is_among(kept, old @designs) }
+
+    @offer(design)
+  }
+}
+
 pub spec fn is_best_first(designs: [Design]) -> Bool {
   every i in 1..designs.size { designs[i - 1].combined_error <= designs[i].combined_error }
 }
@@ -38,6 +85,7 @@ pub spec fn is_best_first(designs: [Design]) -> Bool {
 pub fn Shortlist.best_first(take self) -> List<Design> {
   claim is_best_first(result) and result.size <= (old self).room
   claim every kept in result { is_among(kept, (old self).designs) }
+  claim if has_no_repeats((old self).designs) { has_no_repeats(result) and is_ranked(result) }
 
   @trim()
   @designs
@@ -45,6 +93,7 @@ pub fn Shortlist.best_first(take self) -> List<Design> {
 
 fn Shortlist.trim(edit self) {
   claim every kept in @designs { is_among(kept, old @designs) }
+  claim if has_no_repeats(old @designs) { has_no_repeats(@designs) and is_ranked(@designs) }
 
   @designs.sort_by(rank)
   @designs.truncate(@room)
