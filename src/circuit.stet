@@ -5,6 +5,9 @@
 //                │      ground         │
 //                └──────── C1 ─────────┘
 
+part proofs/circuit
+
+import arrays
 import math { tau }
 import extra/dual { Dual }
 
@@ -51,10 +54,25 @@ fn Parts.floats(self) -> [F64; 4] {
   [F64(@r1_milliohms), F64(@r2_milliohms), F64(@c1_femtofarads), F64(@c2_femtofarads)]
 }
 
-// Returns the natural frequency, which never rises when a part's value does.
+// Returns the natural frequency.
 pub fn Parts.cutoff_hz(self) -> F64 {
   [r1, r2, c1, c2] = @floats()
   attoseconds_per_second / (tau * time_constant(r1, r2, c1, c2))
+}
+
+// Larger resistors never raise the cutoff, even by a rounding error. The search relies on this to
+// skip values.
+pub proof fn cutoff_falls(smaller: Parts, larger: Parts) {
+  require smaller.r1_milliohms <= larger.r1_milliohms, smaller.r2_milliohms <= larger.r2_milliohms
+  require smaller.c1_femtofarads == larger.c1_femtofarads
+  require smaller.c2_femtofarads == larger.c2_femtofarads
+
+  claim 0.0 < larger.cutoff_hz() <= smaller.cutoff_hz() <= 1e18
+
+  [r1, r2, c1, c2] = smaller.floats()
+  [larger_r1, larger_r2, _, _] = larger.floats()
+  time_constant_grows(r1, r2, larger_r1, larger_r2, c1, c2)
+  frequency_falls(time_constant(r1, r2, c1, c2), time_constant(larger_r1, larger_r2, c1, c2))
 }
 
 pub fn Parts.q(self) -> F64 {
@@ -62,10 +80,23 @@ pub fn Parts.q(self) -> F64 {
   quality(r1, r2, c1, c2, 1.0)
 }
 
-pub fn Parts.sensitivities(self) -> Sensitivities {
-  [r1, r2, c1, c2] = @floats()
+// A figure, with its derivatives by R1, R2, C1, C2 and the gain.
+type Sloped = Dual<F64, 5>
+
+fn sloped_q(r1: F64, r2: F64, c1: F64, c2: F64) -> Sloped {
   [dual_r1, dual_r2, dual_c1, dual_c2, dual_gain] = Dual.variables([r1, r2, c1, c2, 1.0])
-  q = quality(dual_r1, dual_r2, dual_c1, dual_c2, dual_gain)
+  quality(dual_r1, dual_r2, dual_c1, dual_c2, dual_gain)
+}
+
+pub fn Parts.sensitivities(self) -> Sensitivities {
+  // So no design meets a lower limit, and the search needn't look for one.
+  claim result.c1 == capacitor_sensitivity
+
+  // Q depends only on ratios and halving is exact, so this changes no figure. It keeps the product
+  // of the four values below 1e60, which is as far as the prover follows rounding errors.
+  [r1, r2, c1, c2] = arrays.map(@floats(), value => value / 2.0)
+  q = sloped_q(r1, r2, c1, c2)
+  proof c1_sensitivity_is_half(r1, r2, c1, c2)
 
   Sensitivities {
     r1: without_noise(r1 * q.d[0] / q.v),
@@ -78,4 +109,9 @@ pub fn Parts.sensitivities(self) -> Sensitivities {
 
 // Rounds to 12 decimal places, so that a figure that's exactly at its limit isn't rejected at
 // random, as when 0.5 is computed as 0.5000000000000001. Adding zero turns -0 into 0.
-pub fn without_noise(figure: F64) -> F64 { (figure * 1e12).round() / 1e12 + 0.0 }
+pub fn without_noise(figure: F64) -> F64 {
+  // The rounding can't hide a figure that's well over its limit. Larger figures are only tested.
+  claim if figure.abs() <= 1000.0 { (result - figure).abs() <= 1e-12 }
+
+  (figure * 1e12).round() / 1e12 + 0.0
+}

@@ -59,3 +59,18 @@ test "scaling the impedance changes nothing" {
   high = parts_of(113_000_000, 499_000_000, 3_300_000, 470_000)
   expect low.cutoff_hz() == high.cutoff_hz() and low.q() == high.q()
 }
+
+test "halving the values changes no sensitivity" (parts: Parts) {
+  [r1, r2, c1, c2] = parts.floats()
+  q = sloped_q(r1, r2, c1, c2)
+  found = parts.sensitivities()
+  expect found.r1 == without_noise(r1 * q.d[0] / q.v)
+  expect found.r2 == without_noise(r2 * q.d[1] / q.v)
+  expect found.c2 == without_noise(c2 * q.d[3] / q.v)
+  expect found.gain == without_noise(q.d[4] / q.v)
+}
+
+test "rounding barely moves a large figure" (digits: Value) {
+  figure = F64(digits) / 7.0 * each(1e-3, -1.0, 1e30)
+  expect is_near(without_noise(figure), figure)
+}

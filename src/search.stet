@@ -69,11 +69,8 @@ pub fn best_designs(resistors: Series, capacitors: Series, request: Request) -> 
   if request.max_sensitivity < capacitor_sensitivity { return [] }
 
   var shortlist = Shortlist.new(request.max_results)
-  for round, c1 in capacitors {
+  for c1 in capacitors {
     invariant has_no_repeats(shortlist.designs)
-    invariant every kept in shortlist.designs {
-      every later in round..capacitors.size { kept.parts.c1_femtofarads < capacitors[later] }
-    }
 
     if not tasks.yield_now() { fail Canceled {} }
 
@@ -83,7 +80,6 @@ pub fn best_designs(resistors: Series, capacitors: Series, request: Request) -> 
 
     for at, designs in found {
       invariant all_qualify(shortlist.designs, resistors, capacitors, request)
-      invariant has_no_repeats(shortlist.designs)
       invariant every kept in shortlist.designs {
         kept.parts.c1_femtofarads < c1
           or (kept.parts.c1_femtofarads == c1 and every later in at..capacitors.size {
