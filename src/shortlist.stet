@@ -1,5 +1,7 @@
 // Keeps the best of the designs that it's offered.
 
+part proofs/shortlist
+
 import ./circuit { Parts }
 import ./design { Design, ResultLimit }
 
@@ -8,8 +10,13 @@ pub type Shortlist {
   pub readonly designs: List<Design> = [],
   // A design whose combined error is above this can't be among the best.
   pub readonly bar: F64 = F64.infinity(),
+  // The bar that a branch began with. What's above it is left for the main list to answer for.
+  pub readonly first_bar: ProofOnly<F64> = proof_only(F64.infinity()),
 }
   claim every design in @designs { not design.combined_error.is_nan() }
+  // The bar only comes down once there are enough designs under it to fill the list.
+  claim identical(@bar, @first_bar)
+    or @designs.count(design => design.combined_error <= @bar) >= @room
 
 pub spec fn is_among(design: Design, designs: [Design]) -> Bool {
   any other in designs { identical(design, other) }
@@ -38,17 +45,60 @@ pub spec fn is_ranked(designs: [Design]) -> Bool {
   }
 }
 
+// How many of the designs outrank this one.
+spec fn rivals(design: Design, designs: [Design]) -> Int {
+  designs.count(other => outranks(other, design))
+}
+
+spec fn has_equal(design: Design, designs: [Design]) -> Bool {
+  any other in designs {
+    other.parts == design.parts and other.combined_error == design.combined_error
+  }
+}
+
+// Whether a design is in a list, or else the list has enough better ones to fill the room.
+pub spec fn is_kept_or_outdone(design: Design, designs: [Design], room: Int) -> Bool {
+  has_equal(design, designs) or rivals(design, designs) >= room
+}
+
+// Whether the design has had its chance, so that there's no need to offer it.
+pub spec fn Shortlist.accounts_for(self, design: Design) -> Bool {
+  not (design.combined_error <= @first_bar) or is_kept_or_outdone(design, @designs, @room)
+}
+
+// A design that's above the bar can be skipped.
+pub proof fn bar_is_fair(shortlist: Shortlist) {
+  claim every design: Design {
+    if not (design.combined_error <= shortlist.bar) { shortlist.accounts_for(design) }
+  }
+}
+
 pub fn Shortlist.new(room: ResultLimit) -> Shortlist { Shortlist { room } }
 
 // Returns an empty list with the same bar, for a thread to fill and hand back.
-pub fn Shortlist.branch(self) -> Shortlist { Shortlist { room: @room, bar: @bar } }
+pub fn Shortlist.branch(self) -> Shortlist {
+  Shortlist { room: @room, bar: @bar, first_bar: proof_only(@bar) }
+}
 
 pub fn Shortlist.offer(edit self, design: Design) {
-  claim @room == old @room
+  claim @room == old @room and identical(@first_bar, old @first_bar)
   claim every kept in @designs { identical(kept, design) or is_among(kept, old @designs) }
   claim if has_no_repeats(old @designs)
       and every kept in old @designs { kept.parts != design.parts } {
     has_no_repeats(@designs)
+  }
+
+  // Nothing is dropped unless enough better designs are kept.
+  claim @accounts_for(design)
+  claim every other: Design {
+    if (old self).accounts_for(other) { @accounts_for(other) }
+  }
+
+  claim every other: Design {
+    if other.combined_error <= @first_bar {
+      rivals(other, @designs)
+        >= min(rivals(other, old @designs) + Int(outranks(design, other)), @room)
+    }
   }
 
   // It's written this way round to keep out a NaN, which couldn't be sorted.
@@ -67,12 +117,26 @@ pub fn Shortlist.merge(edit self, found: [Design]) {
       every design in found { kept.parts != design.parts }
     }
 
-  claim @room == old @room
+  claim @room == old @room and identical(@first_bar, old @first_bar)
   claim every kept in @designs { is_among(kept, found) or is_among(kept, old @designs) }
   claim if are_new { has_no_repeats(@designs) }
+  claim every other: Design {
+    if (old self).accounts_for(other) or is_kept_or_outdone(other, found, @room) {
+      @accounts_for(other)
+    }
+  }
 
   for at, design in found {
     invariant every kept in @designs { is_among(kept, found[..at]) or is_among(kept, old @designs) }
+    invariant every other: Design {
+      if (old self).accounts_for(other) or has_equal(other, found[..at]) { @accounts_for(other) }
+    }
+
+    invariant every other: Design {
+      if other.combined_error <= @first_bar {
+        rivals(other, @designs) >= min(rivals(other, found[..at]), @room)
+      }
+    }
 
     @offer(design)
   }
@@ -86,6 +150,11 @@ pub fn Shortlist.best_first(take self) -> List<Design> {
   claim is_best_first(result) and result.size <= (old self).room
   claim every kept in result { is_among(kept, (old self).designs) }
   claim if has_no_repeats((old self).designs) { has_no_repeats(result) and is_ranked(result) }
+  claim every design: Design {
+    if is_kept_or_outdone(design, (old self).designs, (old self).room) {
+      is_kept_or_outdone(design, result, (old self).room)
+    }
+  }
 
   @trim()
   @designs
@@ -94,8 +163,20 @@ pub fn Shortlist.best_first(take self) -> List<Design> {
 fn Shortlist.trim(edit self) {
   claim every kept in @designs { is_among(kept, old @designs) }
   claim if has_no_repeats(old @designs) { has_no_repeats(@designs) and is_ranked(@designs) }
+  claim every design: Design {
+    rivals(design, @designs) >= min(rivals(design, old @designs), @room)
+  }
+
+  claim every design: Design {
+    if has_equal(design, old @designs) { is_kept_or_outdone(design, @designs, @room) }
+  }
 
   @designs.sort_by(rank)
+  spec sorted = @designs
+  prove every design: Design { survives_cut(design, sorted, @room) } by {
+    cut_is_fair(design, sorted, @room)
+  }
+
   @designs.truncate(@room)
   if @designs.size == @room { @bar = @designs[@room - 1].combined_error }
 }
