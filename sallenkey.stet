@@ -6,7 +6,7 @@ import io
 import system
 
 import ./src/design { Design, Request }
-import ./src/search { Canceled, all_qualify }
+import ./src/search { Canceled, all_qualify, omits_none, qualifies }
 import ./src/series { Component, Flaw, Series, Value, is_table, lists }
 import ./src/shortlist { has_no_repeats, is_best_first, is_ranked }
 
@@ -93,6 +93,16 @@ export fn Catalog.search(self, request: Request) waits -> List<Design> fails Can
   claim if succeeds { all_qualify(result, @resistors, @capacitors, request) }
   claim if succeeds { is_best_first(result) and result.size <= request.max_results }
   claim if succeeds { has_no_repeats(result) and is_ranked(result) }
+  claim if succeeds { omits_none(result, @resistors, @capacitors, request) }
+
+  // I'm never told that there's no design when there is one, or shown a worse one first.
+  claim if succeeds {
+    every design: Design {
+      if qualifies(design, @resistors, @capacitors, request) {
+        result.size > 0 and result[0].combined_error <= design.combined_error
+      }
+    }
+  }
 
   search.best_designs(@resistors, @capacitors, request)
 }

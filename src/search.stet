@@ -1,12 +1,16 @@
 // Searches the combinations of values, skipping only those that can't be among the best.
 
+part proofs/search
+
 import parallel
 import tasks
 
-import ./circuit { Parts, capacitor_sensitivity }
+import ./circuit { Parts, capacitor_sensitivity, cutoff_falls }
 import ./design { Design, Request, meets }
 import ./series { Series, Value }
-import ./shortlist { Shortlist, has_no_repeats, is_best_first, is_ranked }
+import ./shortlist {
+  Shortlist, bar_is_fair, has_no_repeats, is_best_first, is_kept_or_outdone, is_ranked, outranks,
+}
 
 // The search was stopped before it had tried everything.
 pub data Canceled {}
@@ -24,7 +28,7 @@ spec fn can_be_bought(parts: Parts, resistors: [Value], capacitors: [Value]) -> 
 
 // Whether a design is made of the listed values with the smaller resistor first, and meets the
 // request.
-spec fn qualifies(
+pub spec fn qualifies(
   design: Design,
   resistors: [Value],
   capacitors: [Value],
@@ -44,17 +48,20 @@ pub spec fn all_qualify(
   every design in designs { qualifies(design, resistors, capacitors, request) }
 }
 
-// Whether a design qualifies, and has just these capacitors.
-spec fn qualifies_with(
-  design: Design,
+// Whether every design that qualifies is listed, unless the list is full of better ones.
+pub spec fn omits_none(
+  designs: [Design],
   resistors: [Value],
-  c1: Value,
-  c2: Value,
+  capacitors: [Value],
   request: Request,
 ) -> Bool {
-  design.parts.c1_femtofarads == c1
-    and design.parts.c2_femtofarads == c2
-    and qualifies(design, resistors, [c1, c2], request)
+  every design: Design {
+    if qualifies(design, resistors, capacitors, request) {
+      (any listed in designs { listed.parts == design.parts })
+        or (designs.size == request.max_results
+          and every listed in designs { outranks(listed, design) })
+    }
+  }
 }
 
 // There's a round for each C1, which tries each C2 in parallel. What one round finds narrows the
@@ -64,13 +71,15 @@ pub fn best_designs(resistors: Series, capacitors: Series, request: Request) -> 
   claim if succeeds { all_qualify(result, resistors, capacitors, request) }
   claim if succeeds { is_best_first(result) and result.size <= request.max_results }
   claim if succeeds { has_no_repeats(result) and is_ranked(result) }
+  claim if succeeds { omits_none(result, resistors, capacitors, request) }
 
   // Every design would be rejected, and with no finds to narrow it, the search could take minutes.
   if request.max_sensitivity < capacitor_sensitivity { return [] }
 
+  proof all_ascend(capacitors)
   var shortlist = Shortlist.new(request.max_results)
-  for c1 in capacitors {
-    invariant has_no_repeats(shortlist.designs)
+  for round, c1 in capacitors {
+    invariant has_merged(shortlist, resistors, capacitors, request, round, 0)
 
     if not tasks.yield_now() { fail Canceled {} }
 
@@ -78,13 +87,16 @@ pub fn best_designs(resistors: Series, capacitors: Series, request: Request) -> 
       best_with_capacitors(resistors, c1, c2, request, shortlist.branch())
     })
 
+    spec bar = shortlist.bar
+    proof bar_is_fair(shortlist)
+    prove every at in 0..capacitors.size {
+      is_answer(found[at], resistors, c1, capacitors[at], request, bar)
+    }
+
     for at, designs in found {
-      invariant all_qualify(shortlist.designs, resistors, capacitors, request)
-      invariant every kept in shortlist.designs {
-        kept.parts.c1_femtofarads < c1
-          or (kept.parts.c1_femtofarads == c1 and every later in at..capacitors.size {
-            kept.parts.c2_femtofarads < capacitors[later]
-          })
+      invariant has_merged(shortlist, resistors, capacitors, request, round, at)
+      invariant every design: Design {
+        design.combined_error <= bar or shortlist.accounts_for(design)
       }
 
       shortlist.merge(designs)
@@ -105,24 +117,26 @@ fn best_with_capacitors(
 ) -> List<Design> {
   require shortlist.designs.is_empty()
 
-  claim every design in result { qualifies_with(design, resistors, c1, c2, request) }
-  claim has_no_repeats(result)
+  proved require shortlist.room == request.max_results
+    and identical(shortlist.bar, shortlist.first_bar)
+
+  claim is_answer(result, resistors, c1, c2, request, (old shortlist).bar)
 
   if not request.allows_spread(c1, c2) { return [] }
 
   // The cutoff falls as either resistor grows. So the values of R2 that are near enough to the
   // target form a run, whose end only moves down as R1 moves up.
+  proof all_ascend(resistors)
   var end = resistors.size
   for start, r1 in resistors {
+    invariant identical(shortlist.first_bar, (old shortlist).bar)
+    invariant has_tried(shortlist, resistors, c1, c2, request, start, resistors.size, end)
+
     if start >= end { break }
 
     for at in reverse start..end {
-      invariant every kept in shortlist.designs { qualifies_with(kept, resistors, c1, c2, request) }
-      invariant every kept in shortlist.designs {
-        kept.parts.r1_milliohms < r1
-          or (kept.parts.r1_milliohms == r1
-            and every later in 0..at { resistors[later] < kept.parts.r2_milliohms })
-      }
+      invariant identical(shortlist.first_bar, (old shortlist).bar)
+      invariant has_tried(shortlist, resistors, c1, c2, request, start, at, end)
 
       parts = Parts {
         r1_milliohms: r1,
@@ -133,6 +147,7 @@ fn best_with_capacitors(
 
       reach = min(request.tolerance, shortlist.bar)
       cutoff_error = request.cutoff_error(parts)
+      proof skips_are_fair(parts, request, shortlist)
       if cutoff_error > reach { break }
 
       if cutoff_error < -reach {

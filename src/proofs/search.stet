@@ -1,0 +1,161 @@
+// Why the values that the search skips can't be among the best, and how far its loops have got.
+
+part of search
+
+proof fn all_ascend(values: Series) {
+  claim every j in 0..values.size {
+    every i in 0..j { values[i] < values[j] }
+  }
+}
+
+// Whether both have the same capacitors, and neither of the first's resistors is the larger.
+spec fn is_no_larger(a: Parts, b: Parts) -> Bool {
+  a.r1_milliohms <= b.r1_milliohms
+    and a.r2_milliohms <= b.r2_milliohms
+    and a.c1_femtofarads == b.c1_femtofarads
+    and a.c2_femtofarads == b.c2_femtofarads
+}
+
+proof fn error_grows(cutoff: F64, higher: F64, target: F64) {
+  require 0.0 < cutoff <= higher <= 1e18, target > 0.0, target.is_finite()
+
+  claim cutoff / target - 1.0 <= higher / target - 1.0
+
+  prove cutoff / target <= higher / target
+}
+
+proof fn error_falls(smaller: Parts, larger: Parts, request: Request) {
+  require is_no_larger(smaller, larger)
+
+  claim request.cutoff_error(larger) <= request.cutoff_error(smaller)
+
+  cutoff_falls(smaller, larger)
+  error_grows(larger.cutoff_hz(), smaller.cutoff_hz(), request.cutoff_hz)
+}
+
+// Whether the search skips this design because of what it saw when it tried some parts.
+spec fn is_ruled_out(design: Design, tried: Parts, request: Request, bar: F64) -> Bool {
+  reach = min(request.tolerance, bar)
+  error = request.cutoff_error(tried)
+  (error > reach and is_no_larger(design.parts, tried))
+    or (error < -reach and is_no_larger(tried, design.parts))
+    or (design.parts == tried and not (request.combined_error(tried) <= bar))
+}
+
+proof fn is_above_bar(design: Design, tried: Parts, request: Request, bar: F64) {
+  require meets(design, request), is_ruled_out(design, tried, request, bar)
+
+  claim not (design.combined_error <= bar)
+
+  prove design.cutoff_error.abs() <= design.combined_error
+
+  if is_no_larger(design.parts, tried) { error_falls(design.parts, tried, request) }
+  if is_no_larger(tried, design.parts) { error_falls(tried, design.parts, request) }
+}
+
+proof fn skips_are_fair(tried: Parts, request: Request, shortlist: Shortlist) {
+  claim every design: Design {
+    if meets(design, request) and is_ruled_out(design, tried, request, shortlist.bar) {
+      shortlist.accounts_for(design)
+    }
+  } by {
+    is_above_bar(design, tried, request, shortlist.bar)
+    bar_is_fair(shortlist)
+  }
+}
+
+// Whether a design qualifies, and has just these capacitors.
+spec fn qualifies_with(
+  design: Design,
+  resistors: [Value],
+  c1: Value,
+  c2: Value,
+  request: Request,
+) -> Bool {
+  design.parts.c1_femtofarads == c1
+    and design.parts.c2_femtofarads == c2
+    and qualifies(design, resistors, [c1, c2], request)
+}
+
+// What a branch hands back: the best designs with its capacitors, of those that are within its bar.
+spec fn is_answer(
+  designs: [Design],
+  resistors: [Value],
+  c1: Value,
+  c2: Value,
+  request: Request,
+  bar: F64,
+) -> Bool {
+  (every design in designs { qualifies_with(design, resistors, c1, c2, request) })
+    and has_no_repeats(designs)
+    and every design: Design {
+      if qualifies_with(design, resistors, c1, c2, request) and design.combined_error <= bar {
+        is_kept_or_outdone(design, designs, request.max_results)
+      }
+    }
+}
+
+// Whether a value comes before this position in a series. All of them come before its end.
+spec fn is_before(value: Value, values: [Value], at: Int) -> Bool {
+  at >= values.size or (at >= 0 and value < values[at])
+}
+
+spec fn is_merged(parts: Parts, capacitors: [Value], round: Int, at: Int) -> Bool {
+  is_before(parts.c1_femtofarads, capacitors, round)
+    or (is_before(parts.c1_femtofarads, capacitors, round + 1)
+      and is_before(parts.c2_femtofarads, capacitors, at))
+}
+
+// The main list, after `round` values of C1, and then `at` values of C2.
+spec fn has_merged(
+  shortlist: Shortlist,
+  resistors: [Value],
+  capacitors: [Value],
+  request: Request,
+  round: Int,
+  at: Int,
+) -> Bool {
+  shortlist.room == request.max_results
+    and identical(shortlist.first_bar, F64.infinity())
+    and all_qualify(shortlist.designs, resistors, capacitors, request)
+    and has_no_repeats(shortlist.designs)
+    and (every kept in shortlist.designs { is_merged(kept.parts, capacitors, round, at) })
+    and every design: Design {
+      if qualifies(design, resistors, capacitors, request)
+          and is_merged(design.parts, capacitors, round, at) {
+        shortlist.accounts_for(design)
+      }
+    }
+}
+
+spec fn is_passed(parts: Parts, resistors: [Value], start: Int, at: Int) -> Bool {
+  is_before(parts.r1_milliohms, resistors, start)
+    or (is_before(parts.r1_milliohms, resistors, start + 1)
+      and not is_before(parts.r2_milliohms, resistors, at))
+}
+
+// A branch, after `start` values of R1, and then the values of R2 down to `at`. Those from `end`
+// on are too large for any R1 that's left.
+spec fn has_tried(
+  shortlist: Shortlist,
+  resistors: [Value],
+  c1: Value,
+  c2: Value,
+  request: Request,
+  start: Int,
+  at: Int,
+  end: Int,
+) -> Bool {
+  shortlist.room == request.max_results
+    and has_no_repeats(shortlist.designs)
+    and (every kept in shortlist.designs {
+      qualifies_with(kept, resistors, c1, c2, request)
+        and is_passed(kept.parts, resistors, start, at)
+    })
+    and every design: Design {
+      if qualifies_with(design, resistors, c1, c2, request) and not shortlist.accounts_for(design) {
+        not is_passed(design.parts, resistors, start, at)
+          and is_before(design.parts.r2_milliohms, resistors, end)
+      }
+    }
+}
