@@ -74,3 +74,32 @@ test "rounding barely moves a large figure" (digits: Value) {
   figure = F64(digits) / 7.0 * each(1e-3, -1.0, 1e30)
   expect is_near(without_noise(figure), figure)
 }
+
+// Q's sensitivities to R1, R2 and the gain. Once rounded, equal figures may be a last place apart.
+fn Parts.unrounded(self) -> (F64, F64, F64) {
+  [r1, r2, c1, c2] = @floats()
+  q = sloped_q(r1, r2, c1, c2)
+  (r1 * q.d[0] / q.v, r2 * q.d[1] / q.v, q.d[4] / q.v)
+}
+
+// The search's proof covers only R1 <= R2. This is why that loses no circuit.
+fn expect_smaller_first_is_as_good(parts: Parts) {
+  (a, b) = (parts.r1_milliohms, parts.r2_milliohms)
+  listed = Parts { ..parts, r1_milliohms: min(a, b), r2_milliohms: max(a, b) }
+  swapped = Parts { ..parts, r1_milliohms: max(a, b), r2_milliohms: min(a, b) }
+  expect is_near(listed.cutoff_hz() / swapped.cutoff_hz(), 1.0)
+  expect is_near(listed.q() / swapped.q(), 1.0)
+
+  (r1, r2, gain) = listed.unrounded()
+  (swapped_r1, swapped_r2, swapped_gain) = swapped.unrounded()
+  expect is_near(r1, swapped_r2) and is_near(r2, swapped_r1)
+  expect gain <= swapped_gain or is_near(gain, swapped_gain)
+}
+
+test "the smaller resistor as R1 gives the same filter, and no more sensitive" (parts: Parts) {
+  expect_smaller_first_is_as_good(parts)
+}
+
+test "so it does when a sensitivity is halfway between two roundings" {
+  expect_smaller_first_is_as_good(parts_of(494_618_650_073_648, 196_611, 260_316_963_651_928, 252))
+}

@@ -42,3 +42,43 @@ test "every value reads back exactly" (value: Value) {
   expect parse("{decimal.text(value, 6)}k", :resistor) == [value]
   expect parse("{decimal.text(value, 3)}p", :capacitor) == [value]
 }
+
+type Digits = Int where 0 <= it <= 9_999
+type Power = Int where -20 <= it <= 20
+
+// Works out digits × 10^power a step at a time, or gives none if that's not a whole number in
+// range.
+fn plain_value(digits: Digits, power: Int) -> Value? {
+  var units = Int(digits)
+  for _ in 0..power { units = try units.checked_mul(10) }
+  for _ in power..0 {
+    if units % 10 != 0 { return none }
+    units /= 10
+  }
+
+  Value.of(units)
+}
+
+// The claims on a table take this reading of a word as given.
+test "a word is read exactly or refused, with any prefix" (digits: Digits, exponent: Power) {
+  (component, places) = each((Component.resistor, 3), (Component.capacitor, 15))
+  (prefix, power) =
+    each(("p", -12), ("n", -9), ("u", -6), ("m", -3), ("", 0), ("k", 3), ("M", 6), ("G", 9))
+
+  number = "{digits / 100}.{(digits % 100).zero_pad(2)}"
+  expect parse_value("{number}{prefix}", component) == plain_value(digits, power + places - 2)
+  expect parse_value("{digits}e{exponent}{prefix}", component)
+    == plain_value(digits, exponent + power + places)
+}
+
+test "digits and exponents that are too large for an Int don't wrap into range" {
+  word = each(
+    "18446744073709551617",
+    "1.0000000000000000000000001k",
+    "1e18446744073709551616",
+    "1e-18446744073709551616",
+  )
+
+  expect parse_value(word, each(Component.all)) is none
+  expect parse_value("4.7{"0".repeat(40)}k", :resistor) == 4_700_000
+}

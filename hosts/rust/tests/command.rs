@@ -22,6 +22,9 @@ fn it_prints_the_best_designs() {
         rows[0].split_whitespace().collect::<Vec<_>>().join(" "),
         "3.4k 19.1k 39n 10n 1000.07 0.7073 0.036% 0.349 -0.349 0.500 -0.500 0.589"
     );
+
+    let readme = include_str!("../../../README.md");
+    assert!(readme.contains(&format!("```text\n{printed}```")));
 }
 
 #[test]

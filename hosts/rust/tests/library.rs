@@ -80,8 +80,19 @@ fn assert_keeps_the_rules(catalog: &Catalog, request: &Request, designs: &[Desig
     let resistors = catalog.resistors_milliohms().unwrap();
     let capacitors = catalog.capacitors_femtofarads().unwrap();
     assert!(designs.is_sorted_by_key(|design| design.combined_error));
+
+    // The order is strict, and the same parts have the same error, so this rules out a repeat too.
+    let rank = |design: &Design| {
+        let parts = &design.parts;
+        let resistors = (parts.r1_milliohms, parts.r2_milliohms);
+        let capacitors = (parts.c1_femtofarads, parts.c2_femtofarads);
+        (design.combined_error, resistors, capacitors)
+    };
+    assert!(designs.is_sorted_by(|a, b| rank(a) < rank(b)));
+
     for design in designs {
         let parts = &design.parts;
+        assert!(parts.r1_milliohms <= parts.r2_milliohms);
         assert!(resistors.contains(&parts.r1_milliohms) && resistors.contains(&parts.r2_milliohms));
         assert!(capacitors.contains(&parts.c1_femtofarads));
         assert!(capacitors.contains(&parts.c2_femtofarads));
