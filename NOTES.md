@@ -16,13 +16,14 @@
 
 ## Rules that must always hold
 1. I can buy every part: each resistor is in a resistor table that I loaded, and each capacitor is
-   in a capacitor table.
+   in a capacitor table. Every value in those tables is considered.
 2. No design's resistors, or capacitors, are further apart than my spread limit.
 3. No design's Q is more sensitive to a component, or to the gain, than I allowed.
 4. Every design's cutoff and Q are within my tolerance.
-5. The designs come best first, by combined error.
+5. The designs come best first, by combined error, and none is listed twice.
 6. No design that meets my limits is left out in favor of a worse one, or while there's room for it.
 7. The cutoff, Q and sensitivities that I'm shown are those of the circuit that I'd build.
+8. Each supplied table holds the standard series that it's named for.
 
 ## Other rules
 - A figure that's exactly at its limit is allowed. The limits on spread and sensitivity may be
@@ -36,3 +37,4 @@
   the file, and for a bad value its line.
 - A value is a whole number of milliohms up to 1 TΩ, or of femtofarads up to 1 F. Anything else is
   refused and never rounded, and so are commas, unit letters and the form 4k7.
+- A table's line ends at LF or CR LF. A CR alone separates values, but doesn't end a comment.

@@ -80,26 +80,47 @@ capacitors.
 ```
 
 ## What's proved
-These hold for every catalog and request, of every list that a search returns:
-- Each part is one of the catalog's values for its kind. Filling the catalog from the files is only
-  tested.
+The claims are on `Catalog.load` and `Catalog.search`, in sallenkey.stet. They're about calls that
+return, so none says how long one takes.
+
+**Loading,** for any files:
+- A catalog's resistors are just the values that its resistor files listed when they were read, with
+  none added or left out, and likewise its capacitors. Nothing in a comment counts.
+- A load never succeeds if a file lists nothing, or has a word that isn't a value. It fails only for
+  those reasons, or if a read fails, or if a kind of component has no file.
+- Loading writes no file.
+
+This proof stops at the single word. That `4.7k` is read as 4,700 ohms is only tested.
+
+**Searching,** for every catalog and request, unless the search fails as canceled:
+- Each part is one of the catalog's values for its kind, and R1 is never larger than R2.
 - The ratio of the resistors, and that of the capacitors, is within the spread limit.
 - Each reported sensitivity is within its limit, and both errors are within the tolerance.
-- The designs are sorted by combined error, and there are at most `max_results`.
+- The designs are sorted by combined error, and ties by R1, R2, C1 and then C2. No choice of parts
+  is listed twice, and there are at most `max_results`.
+- **No design that meets those conditions is left out,** unless the list is full and all of it comes
+  earlier in that order. So the list is empty only if there's no such design. This covers the values
+  that the search skips, and its early answer for a sensitivity limit below 0.5.
 - The reported figures are what src/circuit.stet computes for those parts, and the errors follow
   from the figures and the targets.
 
-It's also proved that a combination that's judged is rejected only if it breaks a limit, and that no
-index or sum in the library's own code can panic. The comparisons are of 64-bit floats, with the
-sensitivities and Q's error rounded to 12 decimal places.
+This proof stops at the equations, and takes their figures as the circuit's. The comparisons are of
+64-bit floats, with the sensitivities and Q's error rounded to 12 decimal places. That rounding is
+proved to move a figure of up to 1,000 by at most 1e-12.
+
+It's also proved that no index or sum in the library's own code can panic.
 
 ## What's only tested
 - That the equations are the circuit's. They're compared with its node equations, and with the
-  textbook's sensitivities.
-- That the designs returned are the best, and none is missing or repeated. The search is compared
-  with trying every combination, once in Stet and once with separate formulas in Rust.
-- Reading tables, canceling, searching from several threads, and the Rust caller. test/hosts.sh runs
-  the Rust tests.
+  textbook's sensitivities. The Rust tests also try every combination, with formulas of their own.
+- That no circuit is lost by putting the smaller resistor first.
+- That a word's number and prefix give the right value, and that a load's error names the right
+  file and line.
+- That the four files in tables/ hold the standard series. Each value is compared with E96's
+  formula, or with a separate list of E24.
+- That a search fails when it's canceled, and not otherwise.
+- Listing a catalog's values, searching from several threads, passing values to and from Rust, and
+  the Rust caller. test/hosts.sh runs the Rust tests.
 
 A request's numbers are checked at run time, and one that's out of range or NaN is rejected as
 `InvalidArgument`.
