@@ -7,7 +7,6 @@
 
 part proofs/circuit
 
-import arrays
 import math { tau }
 import extra/dual { Dual }
 
@@ -94,7 +93,8 @@ pub fn Parts.sensitivities(self) -> Sensitivities {
 
   // Q depends only on ratios and halving is exact, so this changes no figure. It keeps the product
   // of the four values below 1e60, which is as far as the prover follows rounding errors.
-  [r1, r2, c1, c2] = arrays.map(@floats(), value => value / 2.0)
+  whole = @floats()
+  [r1, r2, c1, c2] = [whole[0] / 2.0, whole[1] / 2.0, whole[2] / 2.0, whole[3] / 2.0]
   q = sloped_q(r1, r2, c1, c2)
   proof c1_sensitivity_is_half(r1, r2, c1, c2)
 
