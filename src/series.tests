@@ -28,6 +28,10 @@ test "a table may have comments, blank lines, a byte-order mark and Windows line
   expect parse(text, :resistor) == [1_000_000, 2_200_000, 4_700_000, 10_000]
 }
 
+test "a comment ends at a CR alone" {
+  expect parse("1k # in stock\r2.2k\r4.7k\r", :resistor) == [1_000_000, 2_200_000, 4_700_000]
+}
+
 test "a bad value is reported with its line" {
   expect parse("1n\n\n2.2n 4,7n", :capacitor) fails :bad_value(3, "4,7n", :capacitor)
   expect "{Flaw.bad_value(3, "1n", :resistor)}"
