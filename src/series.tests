@@ -38,6 +38,31 @@ test "a bad value is reported with its line" {
     == `line 3: "1n" isn't a resistance in whole milliohms, from 1m to 1000G`
 }
 
+table Ending | characters: Str {
+  unix       | "\n"
+  windows    | "\r\n"
+  old_mac    | "\r"
+}
+
+// A line of a table, whose comment may name a value that mustn't be loaded.
+data Row { values: List<Value>, sold_out: Value?, ending: Ending }
+
+test "a table reads as it looks, however each of its lines ends" (rows: List<Row>) {
+  var text = "", listed = List<Value>()
+  for row in rows {
+    text.add(" ")  // This keeps one line's CR apart from the next one's LF.
+    for value in row.values { text.add("{value}m ") }
+    if row.sold_out is some(value) { text.add("# {value}m") }
+    text.add(row.ending.characters)
+    listed.extend(row.values)
+  }
+
+  expect parse("{text}1m", :resistor) == listed + [1]
+
+  last_line = rows.size + 1
+  expect parse("{text}oops", :resistor) fails :bad_value(last_line, "oops", :resistor)
+}
+
 test "a table with no values is refused" {
   expect parse(each("", " \n", "# 1k"), :resistor) fails :no_values
 }
