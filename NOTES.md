@@ -37,4 +37,5 @@
   the file, and for a bad value its line.
 - A value is a whole number of milliohms up to 1 TΩ, or of femtofarads up to 1 F. Anything else is
   refused and never rounded, and so are commas, unit letters and the form 4k7.
-- A table's line ends at LF or CR LF. A CR alone separates values, but doesn't end a comment.
+- A table's line ends at LF, at CR LF or at a CR alone. Nothing else ends a comment, not even a form
+  feed or one of Unicode's line separators.

@@ -72,6 +72,11 @@ fn parse_value(word: Str, component: Component) -> Value? {
   Value.of(try decimal.from_digits(try digits.to_int(), exponent + power, component.places))
 }
 
+// A line ends at LF, at CR LF or at a CR alone.
+spec fn lines_of(text: Str) -> List<List<u8>> {
+  text.replace("\r\n", "\n").replace("\r", "\n").lines()
+}
+
 // The words of a line that come before any comment.
 spec fn words_of(line: [u8]) -> List<List<u8>> { line.cut('#').0.word_list() }
 
@@ -90,13 +95,13 @@ spec fn has_only_values(line: [u8], component: Component) -> Bool {
 
 // Whether one of the table's words is this value.
 pub spec fn lists(text: Str, component: Component, value: Value) -> Bool {
-  any line in text.lines() { line_lists(line, component, value) }
+  any line in lines_of(text) { line_lists(line, component, value) }
 }
 
 // Whether the text has at least one word, and all of its words are values.
 pub spec fn is_table(text: Str, component: Component) -> Bool {
-  (any line in text.lines() { words_of(line).size > 0 })
-    and every line in text.lines() { has_only_values(line, component) }
+  (any line in lines_of(text) { words_of(line).size > 0 })
+    and every line in lines_of(text) { has_only_values(line, component) }
 }
 
 // Returns the values in the order that they're written. White space separates them, and # begins a
@@ -108,7 +113,8 @@ pub fn parse(text: Str, component: Component) -> List<Value> fails Flaw {
   }
 
   var values = List<Value>()
-  lines = text.lines()
+  with_line_feeds = text.replace("\r\n", "\n").replace("\r", "\n")
+  lines = with_line_feeds.lines()
   for index, line in lines {
     invariant every i in 0..index { has_only_values(lines[i], component) }
     invariant values.is_empty() == every i in 0..index { words_of(lines[i]).size == 0 }
