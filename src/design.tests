@@ -65,3 +65,18 @@ test "the gain sensitivity has a limit of its own" {
   expect Request { ..loose, max_gain_sensitivity: 20.0 }.accepts(sample)
   expect not Request { ..loose, max_gain_sensitivity: 19.999 }.accepts(sample)
 }
+
+test "2k, 2.7k, 470n and 100p meet a limit of 2,000 on gain sensitivity, which is just theirs" {
+  parts = Parts {
+    r1_milliohms: 2_000_000,
+    r2_milliohms: 2_700_000,
+    c1_femtofarads: 470_000_000,
+    c2_femtofarads: 100_000,
+  }
+
+  expect Request { ..loose, max_spread: 4_700.0, max_gain_sensitivity: 2_000.0 }.accepts(parts)
+}
+
+test "an error in Q that's huge is still within a larger tolerance" {
+  expect Request { ..loose, q: 1e-300, tolerance: 1e305 }.accepts(sample)
+}
