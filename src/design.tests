@@ -80,3 +80,50 @@ test "2k, 2.7k, 470n and 100p meet a limit of 2,000 on gain sensitivity, which i
 test "an error in Q that's huge is still within a larger tolerance" {
   expect Request { ..loose, q: 1e-300, tolerance: 1e305 }.accepts(sample)
 }
+
+type Digits = Int where 1 <= it <= 999
+type Decade = Int where 0 <= it <= 8
+
+// Returns the float that a caller gets by writing this many thousandths as a decimal.
+fn thousandths(count: Int) -> F64 { F64(count) / 1_000.0 }
+
+const unlimited = Request { ..loose, tolerance: F64.max_value(), max_spread: F64.infinity() }
+
+// The gain sensitivity is R1 C1 / (C2 (R1 + R2)), so these capacitors make it just the limit.
+test "a gain sensitivity of any size may be at its limit, and not above it" (
+  r1: Digits,
+  r2: Digits,
+  digits: Digits,
+  decade: Decade,
+) {
+  count = digits * Int(10).pow(decade)
+  parts = Parts {
+    r1_milliohms: r1 * 1_000,
+    r2_milliohms: r2 * 1_000,
+    c1_femtofarads: count * (r1 + r2),
+    c2_femtofarads: r1 * 1_000,
+  }
+
+  expect Request { ..unlimited, max_gain_sensitivity: thousandths(count) }.accepts(parts)
+  expect not Request { ..unlimited, max_gain_sensitivity: thousandths(count - 1) }.accepts(parts)
+}
+
+// With equal resistors, Q is half the root of C1 / C2. The target is Q / 10^decade.
+test "an error in Q of any size may be at the tolerance, and not above it" (
+  r: Digits,
+  c: Digits,
+  q: Digits,
+  decade: Decade,
+) {
+  parts = Parts {
+    r1_milliohms: r * 1_000,
+    r2_milliohms: r * 1_000,
+    c1_femtofarads: 4 * q * q * c,
+    c2_femtofarads: c,
+  }
+
+  times = F64(Int(10).pow(decade))
+  request = Request { ..unlimited, cutoff_hz: parts.cutoff_hz(), q: F64(q) / times }
+  expect Request { ..request, tolerance: times - 1.0 }.accepts(parts)
+  expect decade == 0 or not Request { ..request, tolerance: times - 1.001 }.accepts(parts)
+}
