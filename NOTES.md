@@ -28,6 +28,9 @@
 ## Other rules
 - A figure that's exactly at its limit is allowed. The limits on spread and sensitivity may be
   infinite.
+- Sensitivities and Q's error are rounded before they're compared with their limits, to 12 decimal
+  places and at most 14 digits. So a limit that needs more, such as 2/3, may refuse a design that's
+  exactly at it.
 - R1 is never larger than R2. Swapping them gives the same cutoff and Q with a higher gain
   sensitivity, so that design isn't listed as well.
 - Designs with equal errors are ordered by R1, R2, C1 and then C2, smallest first. Those that differ

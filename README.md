@@ -105,14 +105,16 @@ This proof stops at the single word. That `4.7k` is read as 4,700 ohms is only t
   from the figures and the targets.
 
 This proof stops at the equations, and takes their figures as the circuit's. The comparisons are of
-64-bit floats, with the sensitivities and Q's error rounded to 12 decimal places. That rounding is
-proved to move a figure of up to 1,000 by at most 1e-12.
+64-bit floats, with the sensitivities and Q's error rounded to 12 decimal places, or fewer above
+100. That rounding is proved to move a figure of up to 100 by at most 1e-12, and a larger one by at
+most one part in 1e13.
 
 It's also proved that no index or sum in the library's own code can panic.
 
 ## What's only tested
 - That the equations are the circuit's. They're compared with its node equations, and with the
   textbook's sensitivities. The Rust tests also try every combination, with formulas of their own.
+- That the rounding lets through a figure that's exactly at its limit.
 - That no circuit is lost by putting the smaller resistor first.
 - That a word's number and prefix give the right value, and that a load's error names the right
   file and line.

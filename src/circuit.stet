@@ -25,7 +25,7 @@ pub data Parts {
 }
 
 // The sensitivity of Q to each thing x, which is (x / Q) · ∂Q/∂x. So at 0.5, a part that's 1% high
-// raises Q by about 0.5%. Each is rounded to 12 decimal places.
+// raises Q by about 0.5%. Each is rounded to 12 decimal places, or fewer if it's above 100.
 pub data Sensitivities {
   r1: F64,
   r2: F64,
@@ -107,11 +107,34 @@ pub fn Parts.sensitivities(self) -> Sensitivities {
   }
 }
 
-// Rounds to 12 decimal places, so that a figure that's exactly at its limit isn't rejected at
-// random, as when 0.5 is computed as 0.5000000000000001. Adding zero turns -0 into 0.
+// Rounds a figure, so that one that's exactly at its limit isn't rejected at random, as when 0.5 is
+// computed as 0.5000000000000001. Adding zero turns -0 into 0.
 pub fn without_noise(figure: F64) -> F64 {
-  // The rounding can't hide a figure that's well over its limit. Larger figures are only tested.
-  claim if figure.abs() <= 1000.0 { (result - figure).abs() <= 1e-12 }
+  // The rounding can't hide a figure that's well over its limit.
+  claim if figure.abs() <= 100.0 { (result - figure).abs() <= 1e-12 }
+  claim if 100.0 < figure.abs() <= 1e14 { (result - figure).abs() <= 1e-13 * figure.abs() }
+  claim if figure.abs() > 1e14 { result == figure }
 
-  (figure * 1e12).round() / 1e12 + 0.0
+  if figure.abs() > 1e14 { return figure }
+
+  scale = rounding_scale(figure.abs())
+  (figure * scale).round() / scale + 0.0
+}
+
+// Returns 10 to the power of how many decimal places to keep. That's 12, or fewer if they'd make
+// more than 14 digits, since a larger figure has more noise.
+fn rounding_scale(size: F64) -> F64 {
+  claim if size <= 100.0 { result == 1e12 }
+  claim if 100.0 < size <= 1e14 { 0.09 <= result <= 1e12 and size * result >= 9e12 }
+
+  if size <= 100.0 { return 1e12 }
+
+  var scale = 1e12
+  for _ in 0..12 {
+    invariant if 100.0 < size <= 1e14 { 0.09 <= scale <= 1e12 and size * scale >= 9e12 }
+
+    if size * scale > 1e14 { scale /= 10.0 } else { break }
+  }
+
+  scale
 }

@@ -35,7 +35,7 @@ pub data Design {
   q: F64,
   // Relative to the target, so -0.01 is 1% low.
   cutoff_error: F64,
-  // Relative to the target, so -0.01 is 1% low. It's rounded to 12 decimal places.
+  // Relative to the target, so -0.01 is 1% low. It's rounded as a sensitivity is.
   q_error: F64,
   // The sum of the two errors' magnitudes.
   combined_error: F64,
