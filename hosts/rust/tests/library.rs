@@ -204,6 +204,19 @@ fn the_widest_tables_are_searched_even_with_no_real_limits() {
 }
 
 #[test]
+fn a_long_list_from_the_widest_tables_fits_in_memory() {
+    let catalog = widest_catalog("long-list");
+    let request = Request {
+        max_results: 20_000,
+        ..request(1e3, 0.7071, 1.0, f64::INFINITY)
+    };
+    let limits = stet::Limits::new().memory(128 << 20);
+    let designs = stet::block_on(limits.over(catalog.search(&request))).unwrap();
+    assert_eq!(designs.len(), 20_000);
+    assert_keeps_the_rules(&catalog, &request, &designs);
+}
+
+#[test]
 fn a_sensitivity_that_nothing_meets_is_answered_without_a_search() {
     let catalog = widest_catalog("unmeetable");
     let request = Request {
