@@ -32,6 +32,11 @@ fn request(cutoff_hz: f64, q: f64, tolerance: f64, max_spread: f64) -> Request {
 /// Writes and loads tables as large as a real range gets: E192 resistors from 1 ohm to 10M, and
 /// 24 capacitors a decade from 1p to 1m. Each test uses its own `name`, since they run together.
 fn widest_catalog(name: &str) -> Catalog {
+    wide_catalog(name, 192, 24)
+}
+
+/// Does the same with these numbers of values in each decade.
+fn wide_catalog(name: &str, resistors: i32, capacitors: i32) -> Catalog {
     let write = |kind: &str, steps: i32, decades: std::ops::Range<i32>| {
         let mut text = String::new();
         for decade in decades {
@@ -45,7 +50,7 @@ fn widest_catalog(name: &str) -> Catalog {
         path
     };
 
-    load(write("r", 192, 0..7), write("c", 24, -12..-3))
+    load(write("r", resistors, 0..7), write("c", capacitors, -12..-3))
 }
 
 /// Returns the parts' combined error, or none if they break a limit. It uses the textbook's
@@ -214,6 +219,25 @@ fn a_long_list_from_the_widest_tables_fits_in_memory() {
     let designs = stet::block_on(limits.over(catalog.search(&request))).unwrap();
     assert_eq!(designs.len(), 20_000);
     assert_keeps_the_rules(&catalog, &request, &designs);
+}
+
+#[test]
+fn memory_goes_by_the_length_of_the_list_and_not_by_the_tables() {
+    for (resistors, capacitors) in [(48, 3), (24, 12), (12, 48)] {
+        let catalog = wide_catalog("memory", resistors, capacitors);
+        for tolerance in [0.1, 1.0, 1e9] {
+            for max_results in [10, 1_000, 10_000] {
+                let request = Request {
+                    max_results: max_results as i64,
+                    ..request(1e3, 0.7071, tolerance, f64::INFINITY)
+                };
+                let allowed = (48 << 20) + 64 * max_results * size_of::<Design>();
+                let limits = stet::Limits::new().memory(allowed as _);
+                let outcome = stet::block_on(limits.over(catalog.search(&request)));
+                assert!(outcome.is_ok(), "{capacitors}, {request:?}: {outcome:?}");
+            }
+        }
+    }
 }
 
 #[test]
