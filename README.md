@@ -63,7 +63,7 @@ fn main() -> Result<(), Box<dyn std::error::Error>> {
 - **A `max_sensitivity` below 0.5 rejects every design,** since Q's sensitivity to each capacitor is
   always ±0.5 in this circuit, and to each resistor it's less. To get sturdier designs, lower
   `max_gain_sensitivity`, which limits Q's sensitivity to the amplifier's gain.
-- Loading blocks the polling thread while it reads. A search yields between rounds, and dropping its
+- Loading blocks the polling thread while it reads. A search yields as it goes, and dropping its
   future cancels it. Several threads may search one catalog at once.
 - With 1,344 resistors and 216 capacitors, a search at 1% takes 0.04 to 0.2 s on four cores. One at
   a tolerance of 100% or more can take seconds, or minutes if its limits reject nearly everything.

@@ -64,8 +64,12 @@ pub spec fn omits_none(
   }
 }
 
-// There's a round for each C1, which tries each C2 in parallel. What one round finds narrows the
-// search in the next.
+// Each C2 of a batch may fill a list of its own, and these are all held until they're merged. So a
+// batch has room for about 100,000 designs, or 11 MB, unless that would leave too few to share out.
+fn batch_size(request: Request) -> Size { max(100_000 / request.max_results, 8) }
+
+// There's a round for each C1, which tries the values of C2 in parallel, a batch at a time. What
+// one batch finds narrows the search in the next.
 pub fn best_designs(resistors: Series, capacitors: Series, request: Request) -> List<Design>
     fails Canceled {
   claim if succeeds { all_qualify(result, resistors, capacitors, request) }
@@ -81,25 +85,34 @@ pub fn best_designs(resistors: Series, capacitors: Series, request: Request) -> 
   for round, c1 in capacitors {
     invariant has_merged(shortlist, resistors, capacitors, request, round, 0)
 
-    if not tasks.yield_now() { fail Canceled {} }
+    var first = 0
+    while first < capacitors.size {
+      invariant 0 <= first <= capacitors.size
+      invariant has_merged(shortlist, resistors, capacitors, request, round, first)
 
-    found = parallel.map(capacitors, c2 => {
-      best_with_capacitors(resistors, c1, c2, request, shortlist.branch())
-    })
+      if not tasks.yield_now() { fail Canceled {} }
 
-    spec bar = shortlist.bar
-    proof bar_is_fair(shortlist)
-    prove every at in 0..capacitors.size {
-      is_answer(found[at], resistors, c1, capacitors[at], request, bar)
-    }
+      batch = capacitors[first..].first_items(batch_size(request))
+      found = parallel.map(batch, c2 => {
+        best_with_capacitors(resistors, c1, c2, request, shortlist.branch())
+      })
 
-    for at, designs in found {
-      invariant has_merged(shortlist, resistors, capacitors, request, round, at)
-      invariant every design: Design {
-        design.combined_error <= bar or shortlist.accounts_for(design)
+      spec bar = shortlist.bar
+      proof bar_is_fair(shortlist)
+      prove every at in 0..batch.size {
+        is_answer(found[at], resistors, c1, capacitors[first + at], request, bar)
       }
 
-      shortlist.merge(designs)
+      for at, designs in found {
+        invariant has_merged(shortlist, resistors, capacitors, request, round, first + at)
+        invariant every design: Design {
+          design.combined_error <= bar or shortlist.accounts_for(design)
+        }
+
+        shortlist.merge(designs)
+      }
+
+      first += batch.size
     }
   }
 
