@@ -92,7 +92,8 @@ return, so none says how long one takes.
 
 This proof stops at the single word. That `4.7k` is read as 4,700 ohms is only tested.
 
-**Searching,** for every catalog and request, unless the search fails as canceled:
+**Searching,** for every catalog and request. A search fails only when its check for a cancel says to
+stop. Otherwise:
 - Each part is one of the catalog's values for its kind, and R1 is never larger than R2.
 - The ratio of the resistors, and that of the capacitors, is within the spread limit.
 - Each reported sensitivity is within its limit, and both errors are within the tolerance.
@@ -120,7 +121,8 @@ It's also proved that no index or sum in the library's own code can panic.
   file and line.
 - That the four files in tables/ hold the standard series. Each value is compared with E96's
   formula, or with a separate list of E24.
-- That a search fails when it's canceled, and not otherwise.
+- That a cancel stops a search, and that the one-line check for it doesn't stop any other.
+- That a search's memory goes by `max_results`, and not by the size of the tables.
 - Listing a catalog's values, searching from several threads, passing values to and from Rust, and
   the Rust caller. test/hosts.sh runs the Rust tests.
 

@@ -95,6 +95,9 @@ export fn Catalog.search(self, request: Request) waits -> List<Design> fails Can
   claim if succeeds { has_no_repeats(result) and is_ranked(result) }
   claim if succeeds { omits_none(result, @resistors, @capacitors, request) }
 
+  // A search only fails if it's canceled.
+  claim succeeds or search.may_go_on returned false
+
   // I'm never told that there's no design when there is one, or shown a worse one first.
   claim if succeeds {
     every design: Design {

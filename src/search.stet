@@ -19,6 +19,10 @@ pub Canceled is Shown {
   fn text(self) -> Text { "the search was canceled" }
 }
 
+// Lets other tasks run, and returns false if the search is canceled. Claims name this function,
+// since they can't name one in `tasks`.
+pub fn may_go_on() -> Bool { tasks.yield_now() }
+
 spec fn can_be_bought(parts: Parts, resistors: [Value], capacitors: [Value]) -> Bool {
   resistors.has(parts.r1_milliohms)
     and resistors.has(parts.r2_milliohms)
@@ -76,6 +80,7 @@ pub fn best_designs(resistors: Series, capacitors: Series, request: Request) -> 
   claim if succeeds { is_best_first(result) and result.size <= request.max_results }
   claim if succeeds { has_no_repeats(result) and is_ranked(result) }
   claim if succeeds { omits_none(result, resistors, capacitors, request) }
+  claim succeeds or may_go_on returned false
 
   // Every design would be rejected, and with no finds to narrow it, the search could take minutes.
   if request.max_sensitivity < capacitor_sensitivity { return [] }
@@ -90,7 +95,7 @@ pub fn best_designs(resistors: Series, capacitors: Series, request: Request) -> 
       invariant 0 <= first <= capacitors.size
       invariant has_merged(shortlist, resistors, capacitors, request, round, first)
 
-      if not tasks.yield_now() { fail Canceled {} }
+      if not may_go_on() { fail Canceled {} }
 
       batch = capacitors[first..].first_items(batch_size(request))
       found = parallel.map(batch, c2 => {
