@@ -13,6 +13,9 @@
   -3 dB point only when Q is 0.707.
 - **How are the errors combined?** Each is relative to its target, the one tolerance applies to each
   by itself, and the combined error is the sum of their magnitudes.
+- **Must a wide tolerance be quick on very large tables?** The spec sets no time. The search skips
+  resistors by the cutoff alone, so a request that nothing meets can take a minute (README.md has
+  the times). Skipping by Q, spread and gain too would cut that, but needs more proofs.
 
 ## Rules that must always hold
 1. I can buy every part: each resistor is in a resistor table that I loaded, and each capacitor is
@@ -30,7 +33,7 @@
   infinite.
 - Sensitivities and Q's error are rounded before they're compared with their limits, to 12 decimal
   places and at most 14 digits. So a limit that needs more, such as 2/3, may refuse a design that's
-  exactly at it.
+  exactly at it, and a design that's over a limit by less than the rounding is allowed.
 - R1 is never larger than R2. Swapping them gives the same cutoff and Q with a higher gain
   sensitivity, so that design isn't listed as well.
 - Designs with equal errors are ordered by R1, R2, C1 and then C2, smallest first. Those that differ

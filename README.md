@@ -65,8 +65,10 @@ fn main() -> Result<(), Box<dyn std::error::Error>> {
   `max_gain_sensitivity`, which limits Q's sensitivity to the amplifier's gain.
 - Loading blocks the polling thread while it reads. A search yields as it goes, and dropping its
   future cancels it. Several threads may search one catalog at once.
-- With 1,344 resistors and 216 capacitors, a search at 1% takes 0.04 to 0.2 s on four cores. One at
-  a tolerance of 100% or more can take seconds, or minutes if its limits reject nearly everything.
+- With 1,344 resistors and 216 capacitors, a search at 1% takes 0.04 to 0.5 s on four cores. If its
+  limits reject nearly everything, the time grows with the tolerance: 1.5 s at 5%, 17 s at 50%, and
+  a minute or more from 90%. Such a search can hold the polling thread for 2 s at a time. The
+  supplied tables take under 2 s in all.
 
 ## Tables
 A table is a text file that lists **every value, in every decade,** in ohms or farads. So it can be a
