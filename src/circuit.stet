@@ -1,9 +1,10 @@
-// The equations of a unity-gain Sallen-Key low-pass filter, with an ideal amplifier.
+// The equations of a unity-gain Sallen-Key stage, with an ideal amplifier.
 //
-//     in ── R1 ──┬── R2 ──┬── buffer ──┬── out
-//                │        C2           │
-//                │      ground         │
-//                └──────── C1 ─────────┘
+//     Low-pass                                        High-pass
+//     in ── R1 ──┬── R2 ──┬── buffer ──┬── out        in ── C1 ──┬── C2 ──┬── buffer ──┬── out
+//                │        C2           │                         │        R2           │
+//                │      ground         │                         │      ground         │
+//                └──────── C1 ─────────┘                         └──────── R1 ─────────┘
 
 part proofs/circuit
 
@@ -12,15 +13,18 @@ import extra/dual { Dual }
 
 import ./series { Value }
 
-// A filter's four components.
+// Which frequencies get through: those below the cutoff, or those above it.
+pub type Response = low_pass | high_pass
+
+// A second-order stage's four components.
 pub data Parts {
-  // The resistor at the input.
+  // Low-pass: at the input. High-pass: from between the capacitors to the output.
   r1_milliohms: Value,
-  // The resistor from R1 to the amplifier.
+  // Low-pass: from R1 to the amplifier. High-pass: from the amplifier's input to ground.
   r2_milliohms: Value,
-  // The feedback capacitor, from between the resistors to the output.
+  // Low-pass: from between the resistors to the output. High-pass: at the input.
   c1_femtofarads: Value,
-  // The capacitor from the amplifier's input to ground.
+  // Low-pass: from the amplifier's input to ground. High-pass: from C1 to the amplifier.
   c2_femtofarads: Value,
 }
 
@@ -35,8 +39,9 @@ pub data Sensitivities {
   gain: F64,
 }
 
-// The magnitude of Q's sensitivity to either capacitor, whatever the parts are.
-pub const capacitor_sensitivity = 0.5
+// The magnitude of Q's sensitivity to either capacitor of a low-pass stage, and to either resistor
+// of a high-pass stage, whatever the parts are.
+pub const fixed_sensitivity = 0.5
 
 // A milliohm times a femtofarad is an attosecond.
 const attoseconds_per_second = 1e18
@@ -74,7 +79,25 @@ pub proof fn cutoff_falls(smaller: Parts, larger: Parts) {
   frequency_falls(time_constant(r1, r2, c1, c2), time_constant(larger_r1, larger_r2, c1, c2))
 }
 
-pub fn Parts.q(self) -> F64 {
+// A high-pass stage's Q is √(R1 R2 C1 C2) / (R1 (C1 + C2) + (1 - gain) R2 C2). That's the low-pass
+// equation with R1 and C2 trading places, and likewise R2 and C1, so the one serves for both.
+fn Parts.mirrored(self) -> Parts {
+  Parts {
+    r1_milliohms: @c2_femtofarads,
+    r2_milliohms: @c1_femtofarads,
+    c1_femtofarads: @r2_milliohms,
+    c2_femtofarads: @r1_milliohms,
+  }
+}
+
+pub fn Parts.q(self, response: Response) -> F64 {
+  match response {
+    :low_pass => @low_pass_q()
+    :high_pass => @mirrored().low_pass_q()
+  }
+}
+
+fn Parts.low_pass_q(self) -> F64 {
   [r1, r2, c1, c2] = @floats()
   quality(r1, r2, c1, c2, 1.0)
 }
@@ -87,9 +110,28 @@ fn sloped_q(r1: F64, r2: F64, c1: F64, c2: F64) -> Sloped {
   quality(dual_r1, dual_r2, dual_c1, dual_c2, dual_gain)
 }
 
-pub fn Parts.sensitivities(self) -> Sensitivities {
+pub fn Parts.sensitivities(self, response: Response) -> Sensitivities {
   // So no design meets a lower limit, and the search needn't look for one.
-  claim result.c1 == capacitor_sensitivity
+  claim if response is :low_pass { result.c1 == fixed_sensitivity }
+  claim if response is :high_pass { result.r2 == fixed_sensitivity }
+
+  match response {
+    :low_pass => @low_pass_sensitivities()
+    :high_pass => {
+      mirror = @mirrored().low_pass_sensitivities()
+      Sensitivities {
+        r1: mirror.c2,
+        r2: mirror.c1,
+        c1: mirror.r2,
+        c2: mirror.r1,
+        gain: mirror.gain,
+      }
+    }
+  }
+}
+
+fn Parts.low_pass_sensitivities(self) -> Sensitivities {
+  claim result.c1 == fixed_sensitivity
 
   // Q depends only on ratios and halving is exact, so this changes no figure. It keeps the product
   // of the four values below 1e60, which is as far as the prover follows rounding errors.

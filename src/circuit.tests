@@ -9,15 +9,17 @@ fn is_near(actual: F64, expected: F64) -> Bool {
 test "10k, 10k, 2n and 1n make a Butterworth filter at 11.25 kHz" {
   parts = parts_of(10_000_000, 10_000_000, 2_000_000, 1_000_000)
   expect is_near(parts.cutoff_hz(), 11_253.953951963826)
-  expect is_near(parts.q(), 0.7071067811865476)
-  expect parts.sensitivities() == Sensitivities { r1: 0.0, r2: 0.0, c1: 0.5, c2: -0.5, gain: 1.0 }
+  expect is_near(parts.q(:low_pass), 0.7071067811865476)
+  expect parts.sensitivities(:low_pass)
+    == Sensitivities { r1: 0.0, r2: 0.0, c1: 0.5, c2: -0.5, gain: 1.0 }
 }
 
 test "unequal resistors lower Q, and make it sensitive to them" {
   parts = parts_of(1_000_000, 4_000_000, 100_000_000, 1_000_000)
   expect is_near(parts.cutoff_hz(), 7_957.747154594767)
-  expect is_near(parts.q(), 4.0)
-  expect parts.sensitivities() == Sensitivities { r1: 0.3, r2: -0.3, c1: 0.5, c2: -0.5, gain: 20.0 }
+  expect is_near(parts.q(:low_pass), 4.0)
+  expect parts.sensitivities(:low_pass)
+    == Sensitivities { r1: 0.3, r2: -0.3, c1: 0.5, c2: -0.5, gain: 20.0 }
 }
 
 // The amplifier holds the output at C2's voltage. At 1 V there, the current through C2 and R2
@@ -33,16 +35,36 @@ test "the circuit lags 90 degrees at its cutoff, with a gain of Q" (parts: Parts
   input_real = 1.0 + r1 * through_c1
   input_imaginary = across_r2 + r1 * through_c2
   expect is_near(input_real, 0.0)
-  expect is_near(input_imaginary * parts.q(), 1.0)
+  expect is_near(input_imaginary * parts.q(:low_pass), 1.0)
+}
+
+// The same steps, with the current through R2 and C2.
+test "a high-pass stage leads 90 degrees at its cutoff, with a gain of Q" (parts: Parts) {
+  omega = tau * parts.cutoff_hz()
+  across_c1_per_amp = 1e15 / (omega * F64(parts.c1_femtofarads))        // Imaginary and negative.
+  through_r2 = 1e3 / F64(parts.r2_milliohms)                            // Real.
+  across_c2 = -through_r2 * 1e15 / (omega * F64(parts.c2_femtofarads))  // Imaginary.
+  through_r1 = across_c2 * 1e3 / F64(parts.r1_milliohms)                // Imaginary.
+
+  input_real = 1.0 + across_c1_per_amp * through_r1
+  input_imaginary = across_c2 - across_c1_per_amp * through_r2
+  expect is_near(input_real, 0.0)
+  expect is_near(input_imaginary * parts.q(:high_pass), -1.0)
 }
 
 fn expect_textbook_sensitivities(parts: Parts) {
-  [r1, r2, _, _] = parts.floats()
-  found = parts.sensitivities()
+  [r1, r2, c1, c2] = parts.floats()
+  found = parts.sensitivities(:low_pass)
   expect is_near(found.r1, 0.5 - r1 / (r1 + r2)) and found.r1.abs() <= 0.5
   expect is_near(found.r2, 0.5 - r2 / (r1 + r2)) and found.r2.abs() <= 0.5
   expect found.c1 == 0.5 and found.c2 == -0.5
-  expect is_near(found.gain, parts.q() * parts.q() * (1.0 + r1 / r2))
+  expect is_near(found.gain, parts.q(:low_pass) * parts.q(:low_pass) * (1.0 + r1 / r2))
+
+  high = parts.sensitivities(:high_pass)
+  expect high.r1 == -0.5 and high.r2 == 0.5
+  expect is_near(high.c1, 0.5 - c1 / (c1 + c2)) and high.c1.abs() <= 0.5
+  expect is_near(high.c2, 0.5 - c2 / (c1 + c2)) and high.c2.abs() <= 0.5
+  expect is_near(high.gain, r2 * c2 / (r1 * (c1 + c2)))
 }
 
 test "the sensitivities agree with the textbook's formulas" (parts: Parts) {
@@ -57,13 +79,14 @@ test "they agree at the ends of the range too" {
 test "scaling the impedance changes nothing" {
   low = parts_of(1_130_000, 4_990_000, 330_000_000, 47_000_000)
   high = parts_of(113_000_000, 499_000_000, 3_300_000, 470_000)
-  expect low.cutoff_hz() == high.cutoff_hz() and low.q() == high.q()
+  response = each(Response.all)
+  expect low.cutoff_hz() == high.cutoff_hz() and low.q(response) == high.q(response)
 }
 
 test "halving the values changes no sensitivity" (parts: Parts) {
   [r1, r2, c1, c2] = parts.floats()
   q = sloped_q(r1, r2, c1, c2)
-  found = parts.sensitivities()
+  found = parts.sensitivities(:low_pass)
   expect found.r1 == without_noise(r1 * q.d[0] / q.v)
   expect found.r2 == without_noise(r2 * q.d[1] / q.v)
   expect found.c2 == without_noise(c2 * q.d[3] / q.v)
@@ -88,7 +111,7 @@ fn expect_smaller_first_is_as_good(parts: Parts) {
   listed = Parts { ..parts, r1_milliohms: min(a, b), r2_milliohms: max(a, b) }
   swapped = Parts { ..parts, r1_milliohms: max(a, b), r2_milliohms: min(a, b) }
   expect is_near(listed.cutoff_hz() / swapped.cutoff_hz(), 1.0)
-  expect is_near(listed.q() / swapped.q(), 1.0)
+  expect is_near(listed.q(:low_pass) / swapped.q(:low_pass), 1.0)
 
   (r1, r2, gain) = listed.unrounded()
   (swapped_r1, swapped_r2, swapped_gain) = swapped.unrounded()
@@ -102,4 +125,17 @@ test "the smaller resistor as R1 gives the same filter, and no more sensitive" (
 
 test "so it does when a sensitivity is halfway between two roundings" {
   expect_smaller_first_is_as_good(parts_of(494_618_650_073_648, 196_611, 260_316_963_651_928, 252))
+}
+
+// A high-pass search covers only C2 <= C1. This is why that loses no circuit.
+test "the smaller capacitor as C2 gives the same high-pass, and no more sensitive" (parts: Parts) {
+  (a, b) = (parts.c1_femtofarads, parts.c2_femtofarads)
+  listed = Parts { ..parts, c1_femtofarads: max(a, b), c2_femtofarads: min(a, b) }
+  swapped = Parts { ..parts, c1_femtofarads: min(a, b), c2_femtofarads: max(a, b) }
+  expect is_near(listed.cutoff_hz() / swapped.cutoff_hz(), 1.0)
+  expect is_near(listed.q(:high_pass) / swapped.q(:high_pass), 1.0)
+
+  gain = listed.sensitivities(:high_pass).gain
+  swapped_gain = swapped.sensitivities(:high_pass).gain
+  expect gain <= swapped_gain or is_near(gain, swapped_gain)
 }

@@ -46,7 +46,7 @@ pub fn Request.cutoff_error(self, parts: Parts) -> F64 { parts.cutoff_hz() / @cu
 
 // Standard values can give a round Q, such as 5.5, that's exactly at the tolerance. They can't give
 // a round cutoff, which has pi in it.
-fn Request.q_error(self, parts: Parts) -> F64 { without_noise(parts.q() / @q - 1.0) }
+fn Request.q_error(self, parts: Parts) -> F64 { without_noise(parts.q(:low_pass) / @q - 1.0) }
 
 pub fn Request.combined_error(self, parts: Parts) -> F64 {
   @cutoff_error(parts).abs() + @q_error(parts).abs()
@@ -69,8 +69,8 @@ fn Request.allows_sensitivities(self, found: Sensitivities) -> Bool {
 // Whether a design's figures are those of its parts, and its errors those of its figures.
 spec fn is_truthful(design: Design, request: Request) -> Bool {
   identical(design.cutoff_hz, design.parts.cutoff_hz())
-    and identical(design.q, design.parts.q())
-    and identical(design.sensitivities, design.parts.sensitivities())
+    and identical(design.q, design.parts.q(:low_pass))
+    and identical(design.sensitivities, design.parts.sensitivities(:low_pass))
     and identical(design.cutoff_error, design.cutoff_hz / request.cutoff_hz - 1.0)
     and identical(design.q_error, without_noise(design.q / request.q - 1.0))
     and identical(design.combined_error, design.cutoff_error.abs() + design.q_error.abs())
@@ -117,13 +117,13 @@ pub fn Request.judge(self, parts: Parts) -> Design? {
   if not @allows_error(cutoff_error) or not @allows_error(q_error) { return none }
 
   // Differentiating costs the most, so it comes last.
-  sensitivities = parts.sensitivities()
+  sensitivities = parts.sensitivities(:low_pass)
   if not @allows_sensitivities(sensitivities) { return none }
 
   Design {
     parts,
     cutoff_hz: parts.cutoff_hz(),
-    q: parts.q(),
+    q: parts.q(:low_pass),
     cutoff_error,
     q_error,
     combined_error: @combined_error(parts),

@@ -5,7 +5,7 @@ part proofs/search
 import parallel
 import tasks
 
-import ./circuit { Parts, capacitor_sensitivity, cutoff_falls }
+import ./circuit { Parts, fixed_sensitivity, cutoff_falls }
 import ./design { Design, Request, meets }
 import ./series { Series, Value }
 import ./shortlist {
@@ -83,7 +83,7 @@ pub fn best_designs(resistors: Series, capacitors: Series, request: Request) -> 
   claim succeeds or may_go_on returned false
 
   // Every design would be rejected, and with no finds to narrow it, the search could take minutes.
-  if request.max_sensitivity < capacitor_sensitivity { return [] }
+  if request.max_sensitivity < fixed_sensitivity { return [] }
 
   proof all_ascend(capacitors)
   var shortlist = Shortlist.new(request.max_results)

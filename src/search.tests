@@ -96,7 +96,13 @@ test "an exact match is found with no tolerance, and its ties come smallest resi
     c2_femtofarads: 1_000_000,
   }
 
-  request = Request { ..butterworth, cutoff_hz: parts.cutoff_hz(), q: parts.q(), tolerance: 0.0 }
+  request = Request {
+    ..butterworth,
+    cutoff_hz: parts.cutoff_hz(),
+    q: parts.q(:low_pass),
+    tolerance: 0.0,
+  }
+
   found = best_designs(resistors, capacitors, request)
   expect found.map(design => design.parts.r1_milliohms) == [1_000_000, 10_000_000]
   expect found[1].parts == parts
