@@ -1,4 +1,4 @@
-// Finds resistors and capacitors that can be bought for a unity-gain Sallen-Key low-pass filter.
+// Finds resistors and capacitors that can be bought for unity-gain Sallen-Key filters.
 
 must only panic explicitly
 
@@ -6,9 +6,8 @@ import io
 import system
 
 import ./src/design { Design, Request }
-import ./src/search { Canceled, all_qualify, omits_none, qualifies }
+import ./src/search { Canceled, are_the_best, leads_with_the_best }
 import ./src/series { Component, Flaw, Series, Value, is_table, lists }
-import ./src/shortlist { has_no_repeats, is_best_first, is_ranked }
 
 // Why the tables couldn't be loaded.
 pub type LoadError =
@@ -87,27 +86,37 @@ export fn Catalog.resistors_milliohms(self) -> List<Value> { @resistors }
 // Returns the capacitances that were loaded, in ascending order with no repeats.
 export fn Catalog.capacitors_femtofarads(self) -> List<Value> { @capacitors }
 
-// Returns the best designs that meet the request, with the smallest combined error first. The list
-// is empty if there are none.
+// Returns the best low-pass designs that meet the request, with the smallest combined error first.
+// The list is empty if there are none.
 export fn Catalog.search(self, request: Request) waits -> List<Design> fails Canceled {
-  claim if succeeds { all_qualify(result, @resistors, @capacitors, request) }
-  claim if succeeds { is_best_first(result) and result.size <= request.max_results }
-  claim if succeeds { has_no_repeats(result) and is_ranked(result) }
-  claim if succeeds { omits_none(result, @resistors, @capacitors, request) }
+  claim if succeeds {
+    are_the_best(result, @resistors, @capacitors, request, :low_pass)
+  }
+
+  // I'm never told that there's no design when there is one, or shown a worse one first.
+  claim if succeeds {
+    leads_with_the_best(result, @resistors, @capacitors, request, :low_pass)
+  }
 
   // A search only fails if it's canceled.
   claim succeeds or search.may_go_on returned false
 
-  // I'm never told that there's no design when there is one, or shown a worse one first.
+  search.best_designs(@resistors, @capacitors, request, :low_pass)
+}
+
+// Returns the best high-pass designs, as `search` does for low-pass.
+export fn Catalog.search_high_pass(self, request: Request) waits -> List<Design> fails Canceled {
   claim if succeeds {
-    every design: Design {
-      if qualifies(design, @resistors, @capacitors, request) {
-        result.size > 0 and result[0].combined_error <= design.combined_error
-      }
-    }
+    are_the_best(result, @resistors, @capacitors, request, :high_pass)
   }
 
-  search.best_designs(@resistors, @capacitors, request)
+  claim if succeeds {
+    leads_with_the_best(result, @resistors, @capacitors, request, :high_pass)
+  }
+
+  claim succeeds or search.may_go_on returned false
+
+  search.best_designs(@resistors, @capacitors, request, :high_pass)
 }
 
 fn load_values(paths: [Text], component: Component) -> Series fails LoadError {

@@ -1,5 +1,9 @@
 import system { FakeDisk }
 
+import ./src/circuit { Parts, Sensitivities }
+
+const supplied = embed "tables/"
+
 fn disk_with_tables() -> FakeDisk {
   var disk = FakeDisk.new()
   disk.write_file("r.txt", "10k 1k 4.7k 2.2k\n")
@@ -7,6 +11,7 @@ fn disk_with_tables() -> FakeDisk {
   disk.write_file("c.txt", "1n 2.2n 4.7n\n10n\n")
   disk.write_file("empty.txt", "")
   disk.write_file("latin-1.txt", ['1', 0xb5])
+  for (name, bytes) in supplied { disk.write_file(name, bytes) }
   disk
 }
 
@@ -60,4 +65,59 @@ test "a search draws on every table that was loaded" {
   expect found.map(design => (design.parts.r1_milliohms, design.parts.r2_milliohms))
     == [(1_000_000, 3_300_000)]
   expect Catalog.load(["r.txt"], ["c.txt"]).search(request).is_empty()
+}
+
+fn with_e12(resistors: Str) -> Catalog {
+  Catalog.load(["resistors-{resistors}.txt"], ["capacitors-e12.txt"])
+}
+
+// Reads values as a table would have them.
+fn ohms(words: Str) -> List<Value> { series.parse(words, :resistor) }
+
+fn farads(words: Str) -> List<Value> { series.parse(words, :capacitor) }
+
+fn parts_of(resistors: Str, capacitors: Str) -> Parts {
+  (rs, cs) = (ohms(resistors), farads(capacitors))
+  Parts { r1_milliohms: rs[0], r2_milliohms: rs[1], c1_femtofarads: cs[0], c2_femtofarads: cs[1] }
+}
+
+test "a high-pass stage has its own Q and sensitivities, and may be just at the gain limit" {
+  catalog = Catalog { resistors: ohms("10k 22k"), capacitors: farads("10n 22n") }
+  request = Request {
+    cutoff_hz: 723.0,
+    q: 0.69,
+    tolerance: 0.01,
+    max_spread: 10.0,
+    max_sensitivity: 0.5,
+    max_gain_sensitivity: each<F64?>(none, 0.6875),
+    max_results: 3,
+  }
+
+  [design] = catalog.search_high_pass(request) else panic("there's just one design")
+  expect design.parts == parts_of("10k 22k", "22n 10n")
+  expect design.cutoff_hz.to_fixed(3) == "723.432" and design.q == 0.6875
+  expect design.sensitivities
+    == Sensitivities { r1: -0.5, r2: 0.5, c1: -0.1875, c2: 0.1875, gain: 0.6875 }
+  expect catalog.search_high_pass(Request { ..request, max_gain_sensitivity: 0.68 }).is_empty()
+}
+
+test "high-pass designs come best first, and ties by their parts" {
+  request = Request {
+    cutoff_hz: 1_000.0,
+    q: 0.7071,
+    tolerance: 0.01,
+    max_spread: 10.0,
+    max_sensitivity: 0.5,
+    max_results: 3,
+  }
+
+  found = with_e12("e96").search_high_pass(request)
+  expect found.map(design => design.parts) == [
+    parts_of("3.01k 18.2k", "68n 6.8n"),
+    parts_of("30.1k 182k", "6.8n 680p"),
+    parts_of("7.5k 15k", "15n 15n"),
+  ]
+
+  expect found.map(design => (design.combined_error * 100.0).to_fixed(4))
+    == ["0.0297", "0.0297", "0.0361"]
 }

@@ -1,6 +1,6 @@
 // What an engineer asks for, and whether a choice of parts meets it.
 
-import ./circuit { Parts, Sensitivities, without_noise }
+import ./circuit { Parts, Response, Sensitivities, without_noise }
 import ./series { Value }
 
 pub type Target = F64 where it > 0.0 and it.is_finite(), "must be finite and above 0"
@@ -9,7 +9,7 @@ pub type SpreadLimit = F64 where it >= 1.0, "must be at least 1"
 pub type SensitivityLimit = F64 where it >= 0.0, "must be at least 0"
 pub type ResultLimit = Int where it >= 1, "must be at least 1"
 
-// The filter that's wanted. A design that's exactly at a limit is allowed.
+// The second-order stage that's wanted. A design that's exactly at a limit is allowed.
 pub data Request {
   // The natural frequency.
   cutoff_hz: Target,
@@ -18,7 +18,7 @@ pub data Request {
   tolerance: Tolerance,
   // The limit on the ratio of the larger resistor to the smaller, and likewise for the capacitors.
   max_spread: SpreadLimit,
-  // The limit on the magnitude of Q's sensitivity to any one component. A capacitor's is always
+  // The limit on the magnitude of Q's sensitivity to any one component. Two of them are always at
   // 0.5, so no design meets a limit below that.
   max_sensitivity: SensitivityLimit,
   // The limit on Q's sensitivity to the amplifier's gain, if there is one.
@@ -46,10 +46,12 @@ pub fn Request.cutoff_error(self, parts: Parts) -> F64 { parts.cutoff_hz() / @cu
 
 // Standard values can give a round Q, such as 5.5, that's exactly at the tolerance. They can't give
 // a round cutoff, which has pi in it.
-fn Request.q_error(self, parts: Parts) -> F64 { without_noise(parts.q(:low_pass) / @q - 1.0) }
+fn Request.q_error(self, parts: Parts, response: Response) -> F64 {
+  without_noise(parts.q(response) / @q - 1.0)
+}
 
-pub fn Request.combined_error(self, parts: Parts) -> F64 {
-  @cutoff_error(parts).abs() + @q_error(parts).abs()
+pub fn Request.combined_error(self, parts: Parts, response: Response) -> F64 {
+  @cutoff_error(parts).abs() + @q_error(parts, response).abs()
 }
 
 pub fn Request.allows_spread(self, a: Value, b: Value) -> Bool {
@@ -67,10 +69,10 @@ fn Request.allows_sensitivities(self, found: Sensitivities) -> Bool {
 // the rounding with the code that they judge.
 
 // Whether a design's figures are those of its parts, and its errors those of its figures.
-spec fn is_truthful(design: Design, request: Request) -> Bool {
+spec fn is_truthful(design: Design, request: Request, response: Response) -> Bool {
   identical(design.cutoff_hz, design.parts.cutoff_hz())
-    and identical(design.q, design.parts.q(:low_pass))
-    and identical(design.sensitivities, design.parts.sensitivities(:low_pass))
+    and identical(design.q, design.parts.q(response))
+    and identical(design.sensitivities, design.parts.sensitivities(response))
     and identical(design.cutoff_error, design.cutoff_hz / request.cutoff_hz - 1.0)
     and identical(design.q_error, without_noise(design.q / request.q - 1.0))
     and identical(design.combined_error, design.cutoff_error.abs() + design.q_error.abs())
@@ -95,38 +97,40 @@ spec fn is_within_tolerance(design: Design, tolerance: F64) -> Bool {
   design.cutoff_error.abs() <= tolerance and design.q_error.abs() <= tolerance
 }
 
-pub spec fn meets(design: Design, request: Request) -> Bool {
-  is_truthful(design, request)
+pub spec fn meets(design: Design, request: Request, response: Response) -> Bool {
+  is_truthful(design, request, response)
     and is_within_spread(design.parts, request.max_spread)
     and is_within_sensitivity(design.sensitivities, request)
     and is_within_tolerance(design, request.tolerance)
 }
 
 // Returns the design that these parts make, or none if it breaks one of the request's limits.
-pub fn Request.judge(self, parts: Parts) -> Design? {
-  claim if result is some(design) { design.parts == parts and meets(design, self) }
+pub fn Request.judge(self, parts: Parts, response: Response) -> Design? {
+  claim if result is some(design) { design.parts == parts and meets(design, self, response) }
   claim if result is none {
-    every design: Design { not (design.parts == parts and meets(design, self)) }
+    every design: Design {
+      not (design.parts == parts and meets(design, self, response))
+    }
   }
 
   if not @allows_spread(parts.r1_milliohms, parts.r2_milliohms) { return none }
   if not @allows_spread(parts.c1_femtofarads, parts.c2_femtofarads) { return none }
 
   cutoff_error = @cutoff_error(parts)
-  q_error = @q_error(parts)
+  q_error = @q_error(parts, response)
   if not @allows_error(cutoff_error) or not @allows_error(q_error) { return none }
 
   // Differentiating costs the most, so it comes last.
-  sensitivities = parts.sensitivities(:low_pass)
+  sensitivities = parts.sensitivities(response)
   if not @allows_sensitivities(sensitivities) { return none }
 
   Design {
     parts,
     cutoff_hz: parts.cutoff_hz(),
-    q: parts.q(:low_pass),
+    q: parts.q(response),
     cutoff_error,
     q_error,
-    combined_error: @combined_error(parts),
+    combined_error: @combined_error(parts, response),
     sensitivities,
   }
 }

@@ -14,10 +14,12 @@ const loose = Request {
   max_sensitivity: 1.0,
 }
 
-fn Request.accepts(self, parts: Parts) -> Bool { @judge(parts) is not none }
+fn Request.accepts(self, parts: Parts, response: Response = :low_pass) -> Bool {
+  @judge(parts, response) is not none
+}
 
 test "a design reports what it achieves, and its signed errors" {
-  design = loose.judge(sample) else panic("the sample meets the request")
+  design = loose.judge(sample, :low_pass) else panic("the sample meets the request")
   expect design.parts == sample and design.sensitivities.gain == 20.0
   expect design.cutoff_hz.to_fixed(3) == "7957.747" and design.q == 4.0
   expect design.cutoff_error.to_fixed(6) == "-0.005282" and design.q_error == 0.25
@@ -57,8 +59,9 @@ test "a spread may be exactly at the limit, whichever part is larger" {
 
 test "a component sensitivity of 0.5 is always met, and less never is" (parts: Parts) {
   open = Request { ..loose, tolerance: 1e30, max_spread: F64.infinity() }
-  expect Request { ..open, max_sensitivity: 0.5 }.accepts(parts)
-  expect not Request { ..open, max_sensitivity: 0.499999 }.accepts(parts)
+  response = each(Response.all)
+  expect Request { ..open, max_sensitivity: 0.5 }.accepts(parts, response)
+  expect not Request { ..open, max_sensitivity: 0.499999 }.accepts(parts, response)
 }
 
 test "the gain sensitivity has a limit of its own" {

@@ -5,7 +5,7 @@ part proofs/search
 import parallel
 import tasks
 
-import ./circuit { Parts, fixed_sensitivity, cutoff_falls }
+import ./circuit { Parts, Response, cutoff_falls, fixed_sensitivity }
 import ./design { Design, Request, meets }
 import ./series { Series, Value }
 import ./shortlist {
@@ -30,17 +30,26 @@ spec fn can_be_bought(parts: Parts, resistors: [Value], capacitors: [Value]) -> 
     and capacitors.has(parts.c2_femtofarads)
 }
 
-// Whether a design is made of the listed values with the smaller resistor first, and meets the
-// request.
+// Swapping a low-pass stage's resistors, or a high-pass stage's capacitors, leaves the cutoff and Q
+// as they were. This is the order that has the lower gain sensitivity, and the only one listed.
+spec fn is_sturdier_order(parts: Parts, response: Response) -> Bool {
+  match response {
+    :low_pass => parts.r1_milliohms <= parts.r2_milliohms
+    :high_pass => parts.c2_femtofarads <= parts.c1_femtofarads
+  }
+}
+
+// Whether a design is made of the listed values in that order, and meets the request.
 pub spec fn qualifies(
   design: Design,
   resistors: [Value],
   capacitors: [Value],
   request: Request,
+  response: Response,
 ) -> Bool {
   can_be_bought(design.parts, resistors, capacitors)
-    and design.parts.r1_milliohms <= design.parts.r2_milliohms
-    and meets(design, request)
+    and is_sturdier_order(design.parts, response)
+    and meets(design, request, response)
 }
 
 pub spec fn all_qualify(
@@ -48,8 +57,9 @@ pub spec fn all_qualify(
   resistors: [Value],
   capacitors: [Value],
   request: Request,
+  response: Response,
 ) -> Bool {
-  every design in designs { qualifies(design, resistors, capacitors, request) }
+  every design in designs { qualifies(design, resistors, capacitors, request, response) }
 }
 
 // Whether every design that qualifies is listed, unless the list is full of better ones.
@@ -58,12 +68,44 @@ pub spec fn omits_none(
   resistors: [Value],
   capacitors: [Value],
   request: Request,
+  response: Response,
 ) -> Bool {
   every design: Design {
-    if qualifies(design, resistors, capacitors, request) {
+    if qualifies(design, resistors, capacitors, request, response) {
       (any listed in designs { listed.parts == design.parts })
         or (designs.size == request.max_results
           and every listed in designs { outranks(listed, design) })
+    }
+  }
+}
+
+// Whether these are the designs that a search should list: the best that qualify, in order.
+pub spec fn are_the_best(
+  designs: [Design],
+  resistors: [Value],
+  capacitors: [Value],
+  request: Request,
+  response: Response,
+) -> Bool {
+  all_qualify(designs, resistors, capacitors, request, response)
+    and is_best_first(designs)
+    and designs.size <= request.max_results
+    and has_no_repeats(designs)
+    and is_ranked(designs)
+    and omits_none(designs, resistors, capacitors, request, response)
+}
+
+// Whether there's a first design whenever any qualifies, and none has a smaller error than it.
+pub spec fn leads_with_the_best(
+  designs: [Design],
+  resistors: [Value],
+  capacitors: [Value],
+  request: Request,
+  response: Response,
+) -> Bool {
+  every design: Design {
+    if qualifies(design, resistors, capacitors, request, response) {
+      designs.size > 0 and designs[0].combined_error <= design.combined_error
     }
   }
 }
@@ -74,12 +116,19 @@ fn batch_size(request: Request) -> Size { max(100_000 / request.max_results, 8) 
 
 // There's a round for each C1, which tries the values of C2 in parallel, a batch at a time. What
 // one batch finds narrows the search in the next.
-pub fn best_designs(resistors: Series, capacitors: Series, request: Request) -> List<Design>
-    fails Canceled {
-  claim if succeeds { all_qualify(result, resistors, capacitors, request) }
+pub fn best_designs(
+  resistors: Series,
+  capacitors: Series,
+  request: Request,
+  response: Response,
+) -> List<Design> fails Canceled {
+  claim if succeeds {
+    all_qualify(result, resistors, capacitors, request, response)
+  }
+
   claim if succeeds { is_best_first(result) and result.size <= request.max_results }
   claim if succeeds { has_no_repeats(result) and is_ranked(result) }
-  claim if succeeds { omits_none(result, resistors, capacitors, request) }
+  claim if succeeds { omits_none(result, resistors, capacitors, request, response) }
   claim succeeds or may_go_on returned false
 
   // Every design would be rejected, and with no finds to narrow it, the search could take minutes.
@@ -88,28 +137,28 @@ pub fn best_designs(resistors: Series, capacitors: Series, request: Request) -> 
   proof all_ascend(capacitors)
   var shortlist = Shortlist.new(request.max_results)
   for round, c1 in capacitors {
-    invariant has_merged(shortlist, resistors, capacitors, request, round, 0)
+    invariant has_merged(shortlist, resistors, capacitors, request, response, round, 0)
 
     var first = 0
     while first < capacitors.size {
       invariant 0 <= first <= capacitors.size
-      invariant has_merged(shortlist, resistors, capacitors, request, round, first)
+      invariant has_merged(shortlist, resistors, capacitors, request, response, round, first)
 
       if not may_go_on() { fail Canceled {} }
 
       batch = capacitors[first..].first_items(batch_size(request))
       found = parallel.map(batch, c2 => {
-        best_with_capacitors(resistors, c1, c2, request, shortlist.branch())
+        best_with_capacitors(resistors, c1, c2, request, response, shortlist.branch())
       })
 
       spec bar = shortlist.bar
       proof bar_is_fair(shortlist)
       prove every at in 0..batch.size {
-        is_answer(found[at], resistors, c1, capacitors[first + at], request, bar)
+        is_answer(found[at], resistors, c1, capacitors[first + at], request, response, bar)
       }
 
       for at, designs in found {
-        invariant has_merged(shortlist, resistors, capacitors, request, round, first + at)
+        invariant has_merged(shortlist, resistors, capacitors, request, response, round, first + at)
         invariant every design: Design {
           design.combined_error <= bar or shortlist.accounts_for(design)
         }
@@ -124,13 +173,12 @@ pub fn best_designs(resistors: Series, capacitors: Series, request: Request) -> 
   shortlist.best_first()
 }
 
-// Swapping the resistors leaves the cutoff and Q as they were, and the gain sensitivity is lower
-// with the smaller one as R1. So that's the only order that's tried.
 fn best_with_capacitors(
   resistors: Series,
   c1: Value,
   c2: Value,
   request: Request,
+  response: Response,
   take shortlist: Shortlist,
 ) -> List<Design> {
   require shortlist.designs.is_empty()
@@ -138,9 +186,10 @@ fn best_with_capacitors(
   proved require shortlist.room == request.max_results
     and identical(shortlist.bar, shortlist.first_bar)
 
-  claim is_answer(result, resistors, c1, c2, request, (old shortlist).bar)
+  claim is_answer(result, resistors, c1, c2, request, response, (old shortlist).bar)
 
   if not request.allows_spread(c1, c2) { return [] }
+  if response is :high_pass and c2 > c1 { return [] }
 
   // The cutoff falls as either resistor grows. So the values of R2 that are near enough to the
   // target form a run, whose end only moves down as R1 moves up.
@@ -148,13 +197,15 @@ fn best_with_capacitors(
   var end = resistors.size
   for start, r1 in resistors {
     invariant identical(shortlist.first_bar, (old shortlist).bar)
-    invariant has_tried(shortlist, resistors, c1, c2, request, start, resistors.size, end)
+    invariant has_tried(shortlist, resistors, c1, c2, request, response, start, resistors.size, end)
 
-    if start >= end { break }
+    // Only a high-pass stage's R2 may be smaller than its R1.
+    lowest = if response is :high_pass { 0 } else { start }
+    if lowest >= end { break }
 
-    for at in reverse start..end {
+    for at in reverse lowest..end {
       invariant identical(shortlist.first_bar, (old shortlist).bar)
-      invariant has_tried(shortlist, resistors, c1, c2, request, start, at, end)
+      invariant has_tried(shortlist, resistors, c1, c2, request, response, start, at, end)
 
       parts = Parts {
         r1_milliohms: r1,
@@ -165,13 +216,13 @@ fn best_with_capacitors(
 
       reach = min(request.tolerance, shortlist.bar)
       cutoff_error = request.cutoff_error(parts)
-      proof skips_are_fair(parts, request, shortlist)
+      proof skips_are_fair(parts, request, response, shortlist)
       if cutoff_error > reach { break }
 
       if cutoff_error < -reach {
         end = at
-      } else if request.combined_error(parts) <= shortlist.bar {
-        if request.judge(parts) is some(design) { shortlist.offer(design) }
+      } else if request.combined_error(parts, response) <= shortlist.bar {
+        if request.judge(parts, response) is some(design) { shortlist.offer(design) }
       }
     }
   }

@@ -24,12 +24,12 @@ const butterworth = Request {
 }
 
 // Tries every combination, with no window, no shortlist and no threads.
-fn plain_search(rs: [Value], cs: [Value], request: Request) -> List<Design> {
+fn plain_search(rs: [Value], cs: [Value], request: Request, response: Response) -> List<Design> {
   var designs = List<Design>()
   for r1 in rs {
-    for r2 in rs.filter(r => r >= r1) {
+    for r2 in rs.filter(r => response is :high_pass or r >= r1) {
       for c1 in cs {
-        for c2 in cs {
+        for c2 in cs.filter(c => response is :low_pass or c <= c1) {
           parts = Parts {
             r1_milliohms: r1,
             r2_milliohms: r2,
@@ -37,7 +37,7 @@ fn plain_search(rs: [Value], cs: [Value], request: Request) -> List<Design> {
             c2_femtofarads: c2,
           }
 
-          if request.judge(parts) is some(design) { designs.push(design) }
+          if request.judge(parts, response) is some(design) { designs.push(design) }
         }
       }
     }
@@ -50,8 +50,10 @@ fn plain_search(rs: [Value], cs: [Value], request: Request) -> List<Design> {
 }
 
 test "it finds a Butterworth filter" {
-  found = best_designs(resistors, capacitors, butterworth)
-  expect not found.is_empty() and found == plain_search(resistors, capacitors, butterworth)
+  response = each(Response.all)
+  found = best_designs(resistors, capacitors, butterworth, response)
+  expect not found.is_empty()
+    and found == plain_search(resistors, capacitors, butterworth, response)
 }
 
 fn pick<T: Copy>(edit rng: random.Rng, choices: [T]) -> T { choices[rng.below(choices.size)] }
@@ -77,7 +79,8 @@ test "it finds just what trying every combination does" (seed: u64) {
     max_results: pick(edit rng, [1, 2, 10, 10_000]),
   }
 
-  expect best_designs(rs, cs, request) == plain_search(rs, cs, request)
+  response = each(Response.all)
+  expect best_designs(rs, cs, request, response) == plain_search(rs, cs, request, response)
 }
 
 type FewValues = List<Value> where it.size <= 5
@@ -85,7 +88,9 @@ type FewValues = List<Value> where it.size <= 5
 test "so it does for any values and any request" (rs: FewValues, cs: FewValues, request: Request) {
   r_series = series.in_order(rs)
   c_series = series.in_order(cs)
-  expect best_designs(r_series, c_series, request) == plain_search(r_series, c_series, request)
+  response = each(Response.all)
+  expect best_designs(r_series, c_series, request, response)
+    == plain_search(r_series, c_series, request, response)
 }
 
 test "an exact match is found with no tolerance, and its ties come smallest resistors first" {
@@ -103,7 +108,7 @@ test "an exact match is found with no tolerance, and its ties come smallest resi
     tolerance: 0.0,
   }
 
-  found = best_designs(resistors, capacitors, request)
+  found = best_designs(resistors, capacitors, request, :low_pass)
   expect found.map(design => design.parts.r1_milliohms) == [1_000_000, 10_000_000]
   expect found[1].parts == parts
 }
@@ -116,12 +121,13 @@ test "a request that nothing meets has no designs" {
     Request { ..butterworth, max_gain_sensitivity: 0.4 },
   )
 
-  expect best_designs(resistors, capacitors, request).is_empty()
+  expect best_designs(resistors, capacitors, request, :low_pass).is_empty()
 }
 
 test "a canceled search fails, and doesn't pass off what it has as the best" {
+  response = each(Response.all)
   _ = tasks.within(1s, () => {
     _ = tasks.sleep(2s)
-    expect best_designs(resistors, capacitors, butterworth) fails Canceled {}
+    expect best_designs(resistors, capacitors, butterworth, response) fails Canceled {}
   })
 }

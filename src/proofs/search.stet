@@ -34,16 +34,28 @@ proof fn error_falls(smaller: Parts, larger: Parts, request: Request) {
 }
 
 // Whether the search skips this design because of what it saw when it tried some parts.
-spec fn is_ruled_out(design: Design, tried: Parts, request: Request, bar: F64) -> Bool {
+spec fn is_ruled_out(
+  design: Design,
+  tried: Parts,
+  request: Request,
+  response: Response,
+  bar: F64,
+) -> Bool {
   reach = min(request.tolerance, bar)
   error = request.cutoff_error(tried)
   (error > reach and is_no_larger(design.parts, tried))
     or (error < -reach and is_no_larger(tried, design.parts))
-    or (design.parts == tried and not (request.combined_error(tried) <= bar))
+    or (design.parts == tried and not (request.combined_error(tried, response) <= bar))
 }
 
-proof fn is_above_bar(design: Design, tried: Parts, request: Request, bar: F64) {
-  require meets(design, request), is_ruled_out(design, tried, request, bar)
+proof fn is_above_bar(
+  design: Design,
+  tried: Parts,
+  request: Request,
+  response: Response,
+  bar: F64,
+) {
+  require meets(design, request, response), is_ruled_out(design, tried, request, response, bar)
 
   claim not (design.combined_error <= bar)
 
@@ -53,13 +65,14 @@ proof fn is_above_bar(design: Design, tried: Parts, request: Request, bar: F64) 
   if is_no_larger(tried, design.parts) { error_falls(tried, design.parts, request) }
 }
 
-proof fn skips_are_fair(tried: Parts, request: Request, shortlist: Shortlist) {
+proof fn skips_are_fair(tried: Parts, request: Request, response: Response, shortlist: Shortlist) {
   claim every design: Design {
-    if meets(design, request) and is_ruled_out(design, tried, request, shortlist.bar) {
+    if meets(design, request, response)
+        and is_ruled_out(design, tried, request, response, shortlist.bar) {
       shortlist.accounts_for(design)
     }
   } by {
-    is_above_bar(design, tried, request, shortlist.bar)
+    is_above_bar(design, tried, request, response, shortlist.bar)
     bar_is_fair(shortlist)
   }
 }
@@ -71,10 +84,11 @@ spec fn qualifies_with(
   c1: Value,
   c2: Value,
   request: Request,
+  response: Response,
 ) -> Bool {
   design.parts.c1_femtofarads == c1
     and design.parts.c2_femtofarads == c2
-    and qualifies(design, resistors, [c1, c2], request)
+    and qualifies(design, resistors, [c1, c2], request, response)
 }
 
 // What a branch hands back: the best designs with its capacitors, of those that are within its bar.
@@ -84,12 +98,14 @@ spec fn is_answer(
   c1: Value,
   c2: Value,
   request: Request,
+  response: Response,
   bar: F64,
 ) -> Bool {
-  (every design in designs { qualifies_with(design, resistors, c1, c2, request) })
+  (every design in designs { qualifies_with(design, resistors, c1, c2, request, response) })
     and has_no_repeats(designs)
     and every design: Design {
-      if qualifies_with(design, resistors, c1, c2, request) and design.combined_error <= bar {
+      if qualifies_with(design, resistors, c1, c2, request, response)
+          and design.combined_error <= bar {
         is_kept_or_outdone(design, designs, request.max_results)
       }
     }
@@ -112,16 +128,17 @@ spec fn has_merged(
   resistors: [Value],
   capacitors: [Value],
   request: Request,
+  response: Response,
   round: Int,
   at: Int,
 ) -> Bool {
   shortlist.room == request.max_results
     and identical(shortlist.first_bar, F64.infinity())
-    and all_qualify(shortlist.designs, resistors, capacitors, request)
+    and all_qualify(shortlist.designs, resistors, capacitors, request, response)
     and has_no_repeats(shortlist.designs)
     and (every kept in shortlist.designs { is_merged(kept.parts, capacitors, round, at) })
     and every design: Design {
-      if qualifies(design, resistors, capacitors, request)
+      if qualifies(design, resistors, capacitors, request, response)
           and is_merged(design.parts, capacitors, round, at) {
         shortlist.accounts_for(design)
       }
@@ -142,6 +159,7 @@ spec fn has_tried(
   c1: Value,
   c2: Value,
   request: Request,
+  response: Response,
   start: Int,
   at: Int,
   end: Int,
@@ -149,11 +167,12 @@ spec fn has_tried(
   shortlist.room == request.max_results
     and has_no_repeats(shortlist.designs)
     and (every kept in shortlist.designs {
-      qualifies_with(kept, resistors, c1, c2, request)
+      qualifies_with(kept, resistors, c1, c2, request, response)
         and is_passed(kept.parts, resistors, start, at)
     })
     and every design: Design {
-      if qualifies_with(design, resistors, c1, c2, request) and not shortlist.accounts_for(design) {
+      if qualifies_with(design, resistors, c1, c2, request, response)
+          and not shortlist.accounts_for(design) {
         not is_passed(design.parts, resistors, start, at)
           and is_before(design.parts.r2_milliohms, resistors, end)
       }
