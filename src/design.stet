@@ -46,7 +46,9 @@ pub fn Request.cutoff_error(self, parts: Parts) -> F64 { parts.cutoff_hz() / @cu
 
 // Standard values can give a round Q, such as 5.5, that's exactly at the tolerance. They can't give
 // a round cutoff, which has pi in it.
-fn Request.q_error(self, parts: Parts, response: Response) -> F64 {
+//
+// It's inlined so that it shares the cutoff's square root. Without that, a search takes 45% longer.
+inline fn Request.q_error(self, parts: Parts, response: Response) -> F64 {
   without_noise(parts.q(response) / @q - 1.0)
 }
 
