@@ -64,6 +64,11 @@ pub fn Parts.cutoff_hz(self) -> F64 {
   attoseconds_per_second / (tau * time_constant(r1, r2, c1, c2))
 }
 
+// Returns the frequency of a first-order stage, which is one resistor and one capacitor.
+pub fn first_order_hz(r_milliohms: Value, c_femtofarads: Value) -> F64 {
+  attoseconds_per_second / (tau * (F64(r_milliohms) * F64(c_femtofarads)))
+}
+
 // Larger resistors never raise the cutoff, even by a rounding error. The search relies on this to
 // skip values.
 pub proof fn cutoff_falls(smaller: Parts, larger: Parts) {

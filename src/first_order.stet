@@ -1,0 +1,100 @@
+// Finds a resistor and a capacitor for the buffered first-order stage of an odd-order filter.
+
+import ./circuit { first_order_hz }
+import ./design { ResultLimit, Target, Tolerance }
+import ./search { Canceled, may_go_on }
+import ./series { Series, Value }
+
+// The first-order stage that's wanted. Spread and sensitivity don't limit one.
+pub data PairRequest { frequency_hz: Target, tolerance: Tolerance, max_results: ResultLimit }
+
+// A first-order stage's parts, and what they achieve. For low-pass, the resistor leads from the
+// input to the buffer, and the capacitor from there to ground. For high-pass, they trade places.
+pub data Pair {
+  r_milliohms: Value,
+  c_femtofarads: Value,
+  // 1 / (2π R C).
+  frequency_hz: F64,
+  // Relative to the target, so -0.01 is 1% low.
+  error: F64,
+}
+
+// Whether a pair is made of the listed values, has their figures, and is within the tolerance.
+spec fn qualifies(
+  pair: Pair,
+  resistors: [Value],
+  capacitors: [Value],
+  request: PairRequest,
+) -> Bool {
+  resistors.has(pair.r_milliohms)
+    and capacitors.has(pair.c_femtofarads)
+    and identical(pair.frequency_hz, first_order_hz(pair.r_milliohms, pair.c_femtofarads))
+    and identical(pair.error, pair.frequency_hz / request.frequency_hz - 1.0)
+    and pair.error.abs() <= request.tolerance
+}
+
+// Whether one pair is listed ahead of another: by the error's magnitude, and then by R and C.
+spec fn outranks(a: Pair, b: Pair) -> Bool {
+  if a.error.abs() != b.error.abs() { return a.error.abs() < b.error.abs() }
+  if a.r_milliohms != b.r_milliohms { return a.r_milliohms < b.r_milliohms }
+  a.c_femtofarads < b.c_femtofarads
+}
+
+spec fn is_ranked(pairs: [Pair]) -> Bool {
+  every j in 0..pairs.size {
+    every i in 0..j { outranks(pairs[i], pairs[j]) }
+  }
+}
+
+spec fn is_listed(pair: Pair, pairs: [Pair]) -> Bool {
+  any listed in pairs { identical(listed, pair) }
+}
+
+// Whether these pairs qualify and are in order, and none is left out unless the list is full of
+// better ones.
+pub spec fn are_the_best_pairs(
+  pairs: [Pair],
+  resistors: [Value],
+  capacitors: [Value],
+  request: PairRequest,
+) -> Bool {
+  (every pair in pairs { qualifies(pair, resistors, capacitors, request) })
+    and is_ranked(pairs)
+    and pairs.size <= request.max_results
+    and every pair: Pair {
+      if qualifies(pair, resistors, capacitors, request) and not is_listed(pair, pairs) {
+        pairs.size == request.max_results and every listed in pairs { outranks(listed, pair) }
+      }
+    }
+}
+
+// There are few enough pairs to try them all.
+pub fn best_pairs(resistors: Series, capacitors: Series, request: PairRequest) -> List<Pair>
+    fails Canceled {
+  claim if succeeds { are_the_best_pairs(result, resistors, capacitors, request) }
+  claim succeeds or may_go_on returned false
+
+  var pairs = List<Pair>()
+  for c in capacitors {
+    if not may_go_on() { fail Canceled {} }
+
+    for r in resistors {
+      frequency_hz = first_order_hz(r, c)
+      error = frequency_hz / request.frequency_hz - 1.0
+      if error.abs() <= request.tolerance {
+        pairs.push(Pair { r_milliohms: r, c_femtofarads: c, frequency_hz, error })
+      }
+    }
+
+    // Letting the list grow to twice its room spreads the cost of a sort over many pairs.
+    if pairs.size / 2 >= request.max_results { keep_best(edit pairs, request.max_results) }
+  }
+
+  keep_best(edit pairs, request.max_results)
+  pairs
+}
+
+fn keep_best(edit pairs: List<Pair>, room: ResultLimit) {
+  pairs.sort_by(pair => (pair.error.abs(), pair.r_milliohms, pair.c_femtofarads))
+  pairs.truncate(room)
+}
