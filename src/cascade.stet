@@ -81,3 +81,20 @@ pub fn half_power(sections: [Section]) -> F64 {
 
   at
 }
+
+// Two filters have ten sections at most, so between samples this far apart, the difference in their
+// gains bulges by less than 0.0001 dB.
+const deviation_share = 0.002
+
+// Returns the largest difference between two gains from 0 to the cutoff, in dB.
+pub fn deviation_db(built: [Section], ideal: [Section]) -> F64 {
+  // Both gains start at 0 dB.
+  var at = 0.0, largest = 0.0
+  while at < 1.0 {
+    distance = min(distance_to_pole(built, at), distance_to_pole(ideal, at))
+    at = min(at + deviation_share * distance, 1.0)
+    largest = max(largest, (gain_db(built, at) - gain_db(ideal, at)).abs())
+  }
+
+  largest
+}

@@ -80,3 +80,40 @@ test "the gain never bulges more than a step allows for" (seed: u64) {
     expect gain_db(sections, at - step / 2.0).is_near(line, bulge_db(sections.size, share))
   }
 }
+
+test "the deviation's steps are a tenth of its promised accuracy" {
+  expect bulge_db(10, deviation_share) < 0.0001
+}
+
+test "a filter doesn't deviate from itself" {
+  sections = Family.chebyshev(3.0).sections(10)
+  expect deviation_db(sections, sections) == 0.0
+}
+
+test "the deviation counts either way, up to the cutoff and no further" {
+  (a, b) = each((1.0, 2.0), (2.0, 1.0))
+  expected = 10.0 * F64(2.0 / 1.25).log10()
+  expect deviation_db([:first_order(a)], [:first_order(b)]).is_near(expected, 1e-12)
+}
+
+// The two differ only in Q, so they're furthest apart at their frequency, by the ratio of their Qs.
+test "the deviation takes in a peak of any sharpness, anywhere in the passband" {
+  (frequency, q) = (each(1e-22, 0.001, 0.777, 0.999_999), each(0.01, 100.0, 1e7))
+  found = deviation_db([:second_order(frequency, 2.0 * q)], [:second_order(frequency, q)])
+  expect found.is_near(20.0 * F64(2).log10(), 0.0001)
+}
+
+test "the deviation is the largest that fine sampling finds" (seed: u64) {
+  var rng = random.new(seed)
+  built = wild_sections(edit rng)
+  ideal = Family.chebyshev(0.01 + 2.99 * rng.float()).sections(1 + rng.below(10))
+
+  var sampled = 0.0
+  for at in probes(built + ideal) + List.filled_by(10_001, i => F64(i) / 10_000.0) {
+    if at <= 1.0 {
+      sampled = max(sampled, (gain_db(built, at) - gain_db(ideal, at)).abs())
+    }
+  }
+
+  expect deviation_db(built, ideal).is_near(sampled, 0.001)
+}
