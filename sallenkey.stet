@@ -6,6 +6,7 @@ import io
 import system
 
 import ./src/design { Design, Request }
+import ./src/filter { Filter, FilterRequest, are_stages_for }
 import ./src/search { Canceled, are_the_best, leads_with_the_best }
 import ./src/series { Component, Flaw, Series, Value, is_table, lists }
 
@@ -117,6 +118,19 @@ export fn Catalog.search_high_pass(self, request: Request) waits -> List<Design>
   claim succeeds or search.may_go_on returned false
 
   search.best_designs(@resistors, @capacitors, request, :high_pass)
+}
+
+// Returns the stages of a whole filter, each with its targets and the best parts for them.
+export fn Catalog.search_filter(self, request: FilterRequest) waits -> Filter fails Canceled {
+  spec ideal = request.family.sections(request.order)
+
+  claim if succeeds {
+    are_stages_for(result.stages, ideal, @resistors, @capacitors, request)
+  }
+
+  claim succeeds or search.may_go_on returned false
+
+  filter.best_filter(@resistors, @capacitors, request)
 }
 
 fn load_values(paths: [Text], component: Component) -> Series fails LoadError {
