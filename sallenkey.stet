@@ -6,7 +6,7 @@ import io
 import system
 
 import ./src/design { Design, Request }
-import ./src/filter { Filter, FilterRequest, are_stages_for }
+import ./src/filter { Filter, FilterRequest, are_figures_of, are_stages_for, is_unmet }
 import ./src/search { Canceled, are_the_best, leads_with_the_best }
 import ./src/series { Component, Flaw, Series, Value, is_table, lists }
 
@@ -120,12 +120,22 @@ export fn Catalog.search_high_pass(self, request: Request) waits -> List<Design>
   search.best_designs(@resistors, @capacitors, request, :high_pass)
 }
 
-// Returns the stages of a whole filter, each with its targets and the best parts for them.
+// Returns the stages of a whole filter, each with its targets and the best parts for them, and
+// the figures of the filter that's built from each stage's first design.
 export fn Catalog.search_filter(self, request: FilterRequest) waits -> Filter fails Canceled {
   spec ideal = request.family.sections(request.order)
 
   claim if succeeds {
     are_stages_for(result.stages, ideal, @resistors, @capacitors, request)
+  }
+
+  // I'm given figures just when I can build the filter, and they're those of what I'd build.
+  claim if succeeds {
+    (result.figures is none) == any stage in result.stages { is_unmet(stage) }
+  }
+
+  claim if succeeds and result.figures is some(figures) {
+    are_figures_of(figures, result.stages, ideal, request)
   }
 
   claim succeeds or search.may_go_on returned false

@@ -1,6 +1,6 @@
 // Designs a whole filter, by searching for each of its stages.
 
-import ./cascade { Section }
+import ./cascade { Section, deviation_db, gain_db, half_power }
 import ./circuit { Response, without_noise }
 import ./design { Design, Request, ResultLimit, SensitivityLimit, SpreadLimit, Target, Tolerance }
 import ./family { Family, Order }
@@ -24,6 +24,8 @@ pub data FilterRequest {
   max_gain_sensitivity: SensitivityLimit? = none,
   // The most designs to return for each stage.
   max_results: ResultLimit = 10,
+  // The frequencies at which to report the gain.
+  gains_at_hz: List<Frequency> = [],
 }
 
 // A stage's targets, and the best parts for them. The list is empty if nothing meets the request.
@@ -33,10 +35,27 @@ pub type Stage =
   // is.
   | second_order(target_hz: Target, target_q: Target, least_spread: F64, designs: List<Design>)
 
+// The gain at one frequency, beside the ideal filter's. Both are rounded as a sensitivity is.
+pub data Gain { frequency_hz: F64, gain_db: F64, ideal_db: F64 }
+
+// What the filter does when it's built from each stage's first design.
+pub data Figures {
+  // One for each of the request's frequencies, in its order.
+  gains: List<Gain>,
+  // Where the gain crosses -3.0103 dB, to one part in a million. If it does so more than once, this
+  // is the crossing furthest toward the stopband.
+  half_power_hz: F64,
+  // The largest difference, either way, between the gain and the ideal's anywhere in the passband,
+  // to within 0.001 dB. The passband runs from 0 to the cutoff, or for high-pass from there upward.
+  deviation_db: F64,
+}
+
 // A whole filter.
 pub data Filter {
   // In order of rising Q. An odd order begins with its first-order stage.
   stages: List<Stage>,
+  // There are none if any stage's list is empty.
+  figures: Figures?,
 }
 
 // High-pass mirrors low-pass, so what's at k times the cutoff moves to the cutoff divided by k.
@@ -44,6 +63,14 @@ fn FilterRequest.hertz(self, multiple: F64) -> F64 {
   match @response {
     :low_pass => @cutoff_hz * multiple
     :high_pass => @cutoff_hz / multiple
+  }
+}
+
+// This is the inverse of `hertz`.
+fn FilterRequest.multiple(self, hertz: F64) -> F64 {
+  match @response {
+    :low_pass => hertz / @cutoff_hz
+    :high_pass => @cutoff_hz / hertz
   }
 }
 
@@ -105,16 +132,72 @@ pub spec fn are_stages_for(
   }
 }
 
+pub spec fn is_unmet(stage: Stage) -> Bool {
+  match stage {
+    :first_order(_, pairs) => pairs.is_empty()
+    :second_order(_, _, _, designs) => designs.is_empty()
+  }
+}
+
+// Whether a section has the frequency and Q of the first parts that a stage lists.
+spec fn is_built_from(section: Section, stage: Stage, request: FilterRequest) -> Bool {
+  match stage {
+    :first_order(_, pairs) =>
+      pairs.size > 0 and identical(section, :first_order(request.multiple(pairs[0].frequency_hz)))
+    :second_order(_, _, _, designs) => designs.size > 0
+      and identical(section, :second_order(request.multiple(designs[0].cutoff_hz), designs[0].q))
+  }
+}
+
+spec fn are_built_from(built: [Section], stages: [Stage], request: FilterRequest) -> Bool {
+  built.size == stages.size
+    and every at in 0..built.size { is_built_from(built[at], stages[at], request) }
+}
+
+spec fn is_gain_at(
+  gain: Gain,
+  hz: F64,
+  built: List<Section>,
+  ideal: List<Section>,
+  request: FilterRequest,
+) -> Bool {
+  gain.frequency_hz == hz
+    and identical(gain.gain_db, without_noise(gain_db(built, request.multiple(hz))))
+    and identical(gain.ideal_db, without_noise(gain_db(ideal, request.multiple(hz))))
+}
+
+// Whether these are the figures of the filter that's built from each stage's first design.
+pub spec fn are_figures_of(
+  figures: Figures,
+  stages: [Stage],
+  ideal: List<Section>,
+  request: FilterRequest,
+) -> Bool {
+  any built: List<Section> {
+    are_built_from(built, stages, request)
+      and identical(figures.half_power_hz, request.hertz(half_power(built)))
+      and identical(figures.deviation_db, deviation_db(built, ideal))
+      and figures.gains.size == request.gains_at_hz.size
+      and every at, hz in request.gains_at_hz {
+        is_gain_at(figures.gains[at], hz, built, ideal, request)
+      }
+  }
+}
+
 pub fn best_filter(resistors: Series, capacitors: Series, request: FilterRequest) -> Filter
     fails Canceled {
+  spec sections = request.family.sections(request.order)
+
   claim if succeeds {
-    are_stages_for(
-      result.stages,
-      request.family.sections(request.order),
-      resistors,
-      capacitors,
-      request,
-    )
+    are_stages_for(result.stages, sections, resistors, capacitors, request)
+  }
+
+  claim if succeeds {
+    (result.figures is none) == any stage in result.stages { is_unmet(stage) }
+  }
+
+  claim if succeeds and result.figures is some(figures) {
+    are_figures_of(figures, result.stages, sections, request)
   }
 
   claim succeeds or search.may_go_on returned false
@@ -127,7 +210,8 @@ pub fn best_filter(resistors: Series, capacitors: Series, request: FilterRequest
     stages.push(best_stage(section, resistors, capacitors, request))
   }
 
-  Filter { stages }
+  figures = figures_of(stages, ideal, request)
+  Filter { stages, figures }
 }
 
 fn best_stage(
@@ -169,4 +253,35 @@ fn best_stage(
 
 fn target(figure: F64) -> Target {
   Target.of(figure) else panic("every family's frequencies and Qs are finite and above 0")
+}
+
+// Returns none if a stage has nothing to build it from.
+fn figures_of(stages: [Stage], ideal: List<Section>, request: FilterRequest) -> Figures? {
+  claim (result is none) == any stage in stages { is_unmet(stage) }
+  claim if result is some(figures) { are_figures_of(figures, stages, ideal, request) }
+
+  var built = List<Section>()
+  for at, stage in stages {
+    invariant are_built_from(built, stages[..at], request)
+
+    built.push(match stage {
+      :first_order(_, pairs) => :first_order(request.multiple((try pairs.first()).frequency_hz))
+      :second_order(_, _, _, designs) => {
+        first = try designs.first()
+        :second_order(request.multiple(first.cutoff_hz), first.q)
+      }
+    })
+  }
+
+  gains = request.gains_at_hz.map(hz => Gain {
+    frequency_hz: hz,
+    gain_db: without_noise(gain_db(built, request.multiple(hz))),
+    ideal_db: without_noise(gain_db(ideal, request.multiple(hz))),
+  })
+
+  Figures {
+    gains,
+    half_power_hz: request.hertz(half_power(built)),
+    deviation_db: deviation_db(built, ideal),
+  }
 }

@@ -48,6 +48,17 @@ fn Stage.summary(self) -> Text {
 
 fn Filter.summary(self) -> List<Text> { @stages.map(stage => stage.summary()) }
 
+// Each gain is given as its frequency, its value and the ideal's.
+fn Filter.expect_figures(self, gains: [Text], half_power_hz: F64, places: Int, deviation: Str) {
+  figures = @figures else panic("every stage has a design")
+  expect figures.gains.map(gain => {
+    "{gain.frequency_hz} Hz: {gain.gain_db.to_fixed(3)}, {gain.ideal_db.to_fixed(3)}"
+  }) == gains
+
+  expect figures.half_power_hz.round_to(places) == half_power_hz
+  expect figures.deviation_db.to_fixed(3) == deviation
+}
+
 fn Stage.least_spread(self) -> F64 {
   :second_order(_, _, spread, _) = self else panic("a first-order stage has no spread")
   spread
@@ -62,6 +73,7 @@ const butterworth = FilterRequest {
   max_spread: 10.0,
   max_sensitivity: 0.5,
   max_results: 3,
+  gains_at_hz: [2_000.0],
 }
 
 const chebyshev_high_pass = FilterRequest {
@@ -71,6 +83,7 @@ const chebyshev_high_pass = FilterRequest {
   order: 5,
   tolerance: 0.02,
   max_spread: 150.0,
+  gains_at_hz: [2_000.0, 500.0],
 }
 
 test "a fourth-order Butterworth low-pass" {
@@ -81,6 +94,7 @@ test "a fourth-order Butterworth low-pass" {
   ]
 
   expect found.stages.map(stage => stage.least_spread().to_fixed(3)) == ["1.172", "6.828"]
+  found.expect_figures(["2000 Hz: -24.108, -24.099"], 998.99, 2, "0.018")
 }
 
 test "a third-order Bessel low-pass" {
@@ -89,6 +103,8 @@ test "a third-order Bessel low-pass" {
     "1322.676 Hz: 2.15k 56n, 21.5k 5.6n, 215k 560p",
     "1447.617 Hz, Q 0.69105: 1.15k 4.75k 82n 27n",
   ]
+
+  found.expect_figures(["2000 Hz: -12.015, -12.000"], 998.5245, 4, "0.010")
 }
 
 test "a fifth-order Chebyshev high-pass" {
@@ -98,6 +114,8 @@ test "a fifth-order Chebyshev high-pass" {
     "1526.232 Hz, Q 1.39879: 3.6k 62k 18n 2.7n",
     "1005.894 Hz, Q 5.55644: 6.8k 910k 2.7n 1.5n",
   ]
+
+  found.expect_figures(["2000 Hz: -0.298, -0.272", "500 Hz: -45.346, -45.306"], 967.96, 2, "0.091")
 }
 
 test "a stage that nothing meets keeps its place and its targets" {
@@ -109,6 +127,16 @@ test "a stage that nothing meets keeps its place and its targets" {
   ]
 
   expect found.stages[2].least_spread().to_fixed(3) == "123.496"
+  expect found.figures is none
+}
+
+test "the later stages are still searched, though there are no figures" {
+  // No resistor and capacitor are within 0.2% of the first stage's target.
+  request = FilterRequest { ..chebyshev_high_pass, order: 3, tolerance: 0.002 }
+  found = filter_from("e24", request)
+  expect found.stages[0] is :first_order(_, pairs) and pairs.is_empty()
+  expect found.stages[1] is :second_order(_, _, _, designs) and not designs.is_empty()
+  expect found.figures is none
 }
 
 test "an eighth-order Chebyshev low-pass" {
@@ -119,6 +147,7 @@ test "an eighth-order Chebyshev low-pass" {
     cutoff_hz: 20_000.0,
     tolerance: 0.02,
     max_spread: 1_000.0,
+    gains_at_hz: [20_000.0],
   }
 
   found = filter_from("e24", request)
@@ -128,6 +157,8 @@ test "an eighth-order Chebyshev low-pass" {
     "17220.149 Hz, Q 3.46567: 1k 4.7k 39n 470p",
     "20118.965 Hz, Q 11.53079: 1.3k 1.8k 120n 220p",
   ]
+
+  found.expect_figures(["20000 Hz: -0.393, 0.000"], 20_567.2, 1, "0.775")
 }
 
 test "a least spread that's a round number comes out as one" {
@@ -158,4 +189,32 @@ test "a canceled search fails, and doesn't pass off its stages as ones that noth
     _ = tasks.sleep(2s)
     expect filter_from("e24", request) fails Canceled {}
   })
+}
+
+type FewValues = List<Value> where 1 <= it.size <= 3
+
+test "any parts give figures that are numbers, however far they are from the targets" (
+  rs: FewValues,
+  cs: FewValues,
+  any_request: FilterRequest,
+) {
+  request = FilterRequest {
+    ..any_request,
+    tolerance: F64.max_value(),
+    max_spread: F64.infinity(),
+    max_sensitivity: 0.5,
+    max_gain_sensitivity: none,
+  }
+
+  found = best_filter(series.in_order(rs), series.in_order(cs), request)
+  figures = found.figures else panic("any parts will do")
+  expect figures.half_power_hz > 0.0 and figures.half_power_hz.is_finite()
+  expect figures.deviation_db.is_finite()
+  expect figures.gains.map(gain => gain.frequency_hz) == request.gains_at_hz
+  for gain in figures.gains {
+    expect gain.gain_db.is_finite() and gain.ideal_db.is_finite()
+    if request.multiple(gain.frequency_hz) <= 1.0 {
+      expect (gain.gain_db - gain.ideal_db).abs() <= figures.deviation_db + 0.001
+    }
+  }
 }
