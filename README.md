@@ -27,6 +27,37 @@ cargo run --quiet --manifest-path hosts/rust/Cargo.toml -- \
   274k   750k   560p   220p    1000.25  0.7063  0.138%   0.232  -0.232   0.500  -0.500   0.681
 ```
 
+Put `--high-pass` first for a high-pass. For a whole filter, write `butterworth:ORDER`,
+`bessel:ORDER` or `chebyshev:ORDER:RIPPLE_DB` in place of Q, and put `--at HZ` before the tables for
+each frequency at which you want the gain.
+
+```sh
+cargo run --quiet --manifest-path hosts/rust/Cargo.toml -- --at 2000 \
+  tables/resistors-e96.txt tables/capacitors-e12.txt 1000 bessel:3 0.01 10 0.5
+```
+```text
+Stage 1: 1322.676 Hz, first order
+     R      C         Hz    error
+ 2.15k    56n   1321.885  -0.060%
+ 21.5k   5.6n   1321.885  -0.060%
+  215k   560p   1321.885  -0.060%
+ 3.65k    33n   1321.336  -0.101%
+ 36.5k   3.3n   1321.336  -0.101%
+
+Stage 2: 1447.617 Hz, Q 0.69105, least spread 1.910
+    R1     R2     C1     C2  cutoff Hz       Q   error   S(R1)   S(R2)   S(C1)   S(C2) S(gain)
+ 1.15k  4.75k    82n    27n    1447.22  0.6903  0.128%   0.305  -0.305   0.500  -0.500   0.592
+ 11.5k  47.5k   8.2n   2.7n    1447.22  0.6903  0.128%   0.305  -0.305   0.500  -0.500   0.592
+  115k   475k   820p   270p    1447.22  0.6903  0.128%   0.305  -0.305   0.500  -0.500   0.592
+ 1.27k  9.31k    68n    15n    1449.25  0.6920  0.249%   0.380  -0.380   0.500  -0.500   0.544
+ 12.7k  93.1k   6.8n   1.5n    1449.25  0.6920  0.249%   0.380  -0.380   0.500  -0.500   0.544
+
+With each stage's first design:
+Gain at 2000 Hz: -12.015 dB (ideal -12.000)
+Half power: 998.5245 Hz
+Deviation: 0.010 dB
+```
+
 ## Call it
 Add `stet_sallenkey = { path = "dist/rust" }` to your dependencies, with the path from your crate.
 

@@ -1,10 +1,17 @@
-//! Prints the best Sallen-Key designs for a cutoff and a Q.
+//! Prints the best Sallen-Key designs for a cutoff and a Q, or for each stage of a whole filter.
 
 use std::{env, error::Error, process::ExitCode};
-use stet_sallenkey::{stet, Catalog, Design, Request};
+use stet_sallenkey::{
+    stet, Catalog, Design, Family, Filter, FilterRequest, Pair, Request, Response, Stage,
+};
 
-const USAGE: &str = "usage: find-values RESISTOR_TABLE CAPACITOR_TABLE CUTOFF_HZ Q TOLERANCE \
-                     MAX_SPREAD MAX_SENSITIVITY [MAX_GAIN_SENSITIVITY]";
+const USAGE: &str = "\
+usage: find-values [--high-pass] RESISTOR_TABLE CAPACITOR_TABLE CUTOFF_HZ Q LIMITS
+       find-values [--high-pass] [--at HZ]... RESISTOR_TABLE CAPACITOR_TABLE CUTOFF_HZ FILTER LIMITS
+LIMITS are TOLERANCE MAX_SPREAD MAX_SENSITIVITY [MAX_GAIN_SENSITIVITY]
+FILTER is butterworth:ORDER, bessel:ORDER or chebyshev:ORDER:RIPPLE_DB";
+
+const MAX_RESULTS: i64 = 5;
 
 fn main() -> ExitCode {
     let args: Vec<String> = env::args().skip(1).collect();
@@ -17,41 +24,168 @@ fn main() -> ExitCode {
     }
 }
 
-async fn run(args: &[String]) -> Result<(), Box<dyn Error>> {
+async fn run(mut args: &[String]) -> Result<(), Box<dyn Error>> {
+    let mut response = Response::LowPass;
+    let mut gains_at_hz = Vec::new();
+    loop {
+        match args {
+            [option, rest @ ..] if option == "--high-pass" => {
+                response = Response::HighPass;
+                args = rest;
+            }
+            [option, hertz, rest @ ..] if option == "--at" => {
+                gains_at_hz.push(number(hertz)?);
+                args = rest;
+            }
+            _ => break,
+        }
+    }
+
     if !(7..=8).contains(&args.len()) {
         return Err(USAGE.into());
     }
 
-    let request = Request {
-        cutoff_hz: number(&args[2])?,
-        q: number(&args[3])?,
-        tolerance: number(&args[4])?,
-        max_spread: number(&args[5])?,
-        max_sensitivity: number(&args[6])?,
-        max_gain_sensitivity: args.get(7).map(|arg| number(arg)).transpose()?,
-        max_results: 5,
-    };
+    let cutoff_hz = number(&args[2])?;
+    let shape = shape(&args[3])?;
+    let tolerance = number(&args[4])?;
+    let max_spread = number(&args[5])?;
+    let max_sensitivity = number(&args[6])?;
+    let max_gain_sensitivity = args.get(7).map(|arg| number(arg)).transpose()?;
 
     let catalog = Catalog::load(&args[0..1], &args[1..2]).await?;
-    let designs = catalog.search(&request).await?;
-    if designs.is_empty() {
-        println!("No design meets those limits.");
-    } else {
-        println!("    R1     R2     C1     C2  cutoff Hz       Q   error   S(R1)   S(R2)   S(C1)   S(C2) S(gain)");
-        designs.iter().for_each(print_row);
+    match shape {
+        Shape::Stage { .. } if !gains_at_hz.is_empty() => return Err(USAGE.into()),
+        Shape::Stage { q } => {
+            let request = Request {
+                cutoff_hz,
+                q,
+                tolerance,
+                max_spread,
+                max_sensitivity,
+                max_gain_sensitivity,
+                max_results: MAX_RESULTS,
+            };
+            print_designs(&match response {
+                Response::LowPass => catalog.search(&request).await?,
+                Response::HighPass => catalog.search_high_pass(&request).await?,
+            });
+        }
+        Shape::Filter { family, order } => {
+            let request = FilterRequest {
+                response,
+                family,
+                order,
+                cutoff_hz,
+                tolerance,
+                max_spread,
+                max_sensitivity,
+                max_gain_sensitivity,
+                max_results: MAX_RESULTS,
+                gains_at_hz,
+            };
+            print_filter(&catalog.search_filter(&request).await?);
+        }
     }
 
     Ok(())
+}
+
+/// What the argument after the cutoff asks for.
+enum Shape {
+    Stage { q: f64 },
+    Filter { family: Family, order: i64 },
+}
+
+fn shape(arg: &str) -> Result<Shape, String> {
+    let (family, order) = match arg.split(':').collect::<Vec<_>>()[..] {
+        [q] => return Ok(Shape::Stage { q: number(q)? }),
+        ["butterworth", order] => (Family::Butterworth, order),
+        ["bessel", order] => (Family::Bessel, order),
+        ["chebyshev", order, ripple_db] => {
+            let ripple_db = number(ripple_db)?;
+            (Family::Chebyshev { ripple_db }, order)
+        }
+        _ => return Err(USAGE.into()),
+    };
+
+    let order = order
+        .parse()
+        .map_err(|_| format!("{order:?} isn't an order"))?;
+    Ok(Shape::Filter { family, order })
 }
 
 fn number(arg: &str) -> Result<f64, String> {
     arg.parse().map_err(|_| format!("{arg:?} isn't a number"))
 }
 
+fn print_filter(filter: &Filter) {
+    for (number, stage) in (1..).zip(&filter.stages) {
+        match stage {
+            Stage::FirstOrder { target_hz, pairs } => {
+                println!("Stage {number}: {} Hz, first order", hertz(*target_hz));
+                print_pairs(pairs);
+            }
+            Stage::SecondOrder {
+                target_hz,
+                target_q,
+                least_spread,
+                designs,
+            } => {
+                println!(
+                    "Stage {number}: {} Hz, Q {target_q:.5}, least spread {least_spread:.3}",
+                    hertz(*target_hz)
+                );
+                print_designs(designs);
+            }
+        }
+        println!();
+    }
+
+    let Some(figures) = &filter.figures else {
+        println!("A stage has no design, so there are no figures for the whole filter.");
+        return;
+    };
+
+    println!("With each stage's first design:");
+    for gain in &figures.gains {
+        println!(
+            "Gain at {} Hz: {:.3} dB (ideal {:.3})",
+            gain.frequency_hz, gain.gain_db, gain.ideal_db
+        );
+    }
+    println!("Half power: {} Hz", hertz(figures.half_power_hz));
+    println!("Deviation: {:.3} dB", figures.deviation_db);
+}
+
+fn print_pairs(pairs: &[Pair]) {
+    if pairs.is_empty() {
+        println!("No pair is within that tolerance.");
+        return;
+    }
+
+    println!("     R      C         Hz    error");
+    for pair in pairs {
+        println!(
+            "{:>6} {:>6} {:>10} {:>7.3}%",
+            ohms(pair.r_milliohms),
+            farads(pair.c_femtofarads),
+            hertz(pair.frequency_hz),
+            pair.error * 100.0,
+        );
+    }
+}
+
+fn print_designs(designs: &[Design]) {
+    if designs.is_empty() {
+        println!("No design meets those limits.");
+    } else {
+        println!("    R1     R2     C1     C2  cutoff Hz       Q   error   S(R1)   S(R2)   S(C1)   S(C2) S(gain)");
+        designs.iter().for_each(print_row);
+    }
+}
+
 fn print_row(design: &Design) {
     let (parts, s) = (&design.parts, &design.sensitivities);
-    let ohms = |milliohms| with_prefix(milliohms, &["m", "", "k", "M", "G"]);
-    let farads = |femtofarads| with_prefix(femtofarads, &["f", "p", "n", "u", "m"]);
     println!(
         "{:>6} {:>6} {:>6} {:>6} {:>10.2} {:>7.4} {:>6.3}% {:>7.3} {:>7.3} {:>7.3} {:>7.3} {:>7.3}",
         ohms(parts.r1_milliohms),
@@ -67,6 +201,20 @@ fn print_row(design: &Design) {
         s.c2,
         s.gain,
     );
+}
+
+/// Writes a frequency to at least seven digits, which is one part in a million.
+fn hertz(frequency: f64) -> String {
+    let places = (6.0 - frequency.log10().floor()).max(0.0) as usize;
+    format!("{frequency:.places$}")
+}
+
+fn ohms(milliohms: i64) -> String {
+    with_prefix(milliohms, &["m", "", "k", "M", "G"])
+}
+
+fn farads(femtofarads: i64) -> String {
+    with_prefix(femtofarads, &["f", "p", "n", "u", "m"])
 }
 
 /// Writes a value such as 4.7k. Each prefix is 1,000 times the one before it.
