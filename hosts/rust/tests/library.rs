@@ -5,7 +5,8 @@ use std::future::{poll_fn, Future};
 use std::pin::Pin;
 use std::task::Poll;
 use std::{fs, thread};
-use stet_sallenkey::{stet, Catalog, Design, LoadError, Parts, Request, SystemFsError};
+use stet_sallenkey::{stet, Catalog, Design, LoadError, Parts, Request, Response, SystemFsError};
+use Response::{HighPass, LowPass};
 
 fn table(name: &str) -> String {
     format!("{}/../../tables/{name}.txt", env!("CARGO_MANIFEST_DIR"))
@@ -15,8 +16,11 @@ fn load(resistors: String, capacitors: String) -> Catalog {
     stet::block_on(Catalog::load(&[resistors], &[capacitors])).unwrap()
 }
 
-fn search(catalog: &Catalog, request: &Request) -> Vec<Design> {
-    stet::block_on(catalog.search(request)).unwrap()
+fn search(catalog: &Catalog, request: &Request, response: Response) -> Vec<Design> {
+    match response {
+        LowPass => stet::block_on(catalog.search(request)).unwrap(),
+        HighPass => stet::block_on(catalog.search_high_pass(request)).unwrap(),
+    }
 }
 
 fn poll_once<F: Future>(mut future: Pin<&mut F>) -> Poll<F::Output> {
@@ -55,7 +59,7 @@ fn wide_catalog(name: &str, resistors: i32, capacitors: i32) -> Catalog {
 
 /// Returns the parts' combined error, or none if they break a limit. It uses the textbook's
 /// formulas, and nothing of the library's.
-fn textbook_error(parts: &Parts, request: &Request) -> Option<f64> {
+fn textbook_error(parts: &Parts, request: &Request, response: Response) -> Option<f64> {
     let spread = |a: i64, b: i64| a.max(b) as f64 / a.min(b) as f64;
     let (r1, r2) = (
         parts.r1_milliohms as f64 / 1e3,
@@ -66,10 +70,18 @@ fn textbook_error(parts: &Parts, request: &Request) -> Option<f64> {
         parts.c2_femtofarads as f64 / 1e15,
     );
     let root = (r1 * r2 * c1 * c2).sqrt();
-    let q = root / (c2 * (r1 + r2));
+    let (q, gain_sensitivity) = match response {
+        LowPass => {
+            let q = root / (c2 * (r1 + r2));
+            (q, q * q * (1.0 + r1 / r2))
+        }
+        HighPass => {
+            let q = root / (r1 * (c1 + c2));
+            (q, q * q * (1.0 + c2 / c1))
+        }
+    };
     let cutoff_error = (1.0 / (TAU * root) / request.cutoff_hz - 1.0).abs();
     let q_error = (q / request.q - 1.0).abs();
-    let gain_sensitivity = q * q * (1.0 + r1 / r2);
 
     // A Q can be exactly at the tolerance, where this function's own rounding mustn't decide.
     let is_allowed = cutoff_error <= request.tolerance
@@ -81,7 +93,12 @@ fn textbook_error(parts: &Parts, request: &Request) -> Option<f64> {
     is_allowed.then_some(cutoff_error + q_error)
 }
 
-fn assert_keeps_the_rules(catalog: &Catalog, request: &Request, designs: &[Design]) {
+fn assert_keeps_the_rules(
+    catalog: &Catalog,
+    request: &Request,
+    response: Response,
+    designs: &[Design],
+) {
     let resistors = catalog.resistors_milliohms().unwrap();
     let capacitors = catalog.capacitors_femtofarads().unwrap();
     assert!(designs.is_sorted_by_key(|design| design.combined_error));
@@ -97,34 +114,48 @@ fn assert_keeps_the_rules(catalog: &Catalog, request: &Request, designs: &[Desig
 
     for design in designs {
         let parts = &design.parts;
-        assert!(parts.r1_milliohms <= parts.r2_milliohms);
+        match response {
+            LowPass => assert!(parts.r1_milliohms <= parts.r2_milliohms),
+            HighPass => assert!(parts.c2_femtofarads <= parts.c1_femtofarads),
+        }
         assert!(resistors.contains(&parts.r1_milliohms) && resistors.contains(&parts.r2_milliohms));
         assert!(capacitors.contains(&parts.c1_femtofarads));
         assert!(capacitors.contains(&parts.c2_femtofarads));
 
-        let error = textbook_error(parts, request).expect("the design is within every limit");
+        let error =
+            textbook_error(parts, request, response).expect("the design is within every limit");
         assert!((error - design.combined_error).abs() < 1e-12, "{design:?}");
     }
 }
 
 /// Returns the errors of all the allowed designs, smallest first. A circuit and the one with its
-/// resistors swapped count once, and are allowed if either is.
-fn every_error(catalog: &Catalog, request: &Request) -> Vec<f64> {
+/// resistors swapped, or for high-pass its capacitors, count once, and are allowed if either is.
+fn every_error(catalog: &Catalog, request: &Request, response: Response) -> Vec<f64> {
     let resistors = catalog.resistors_milliohms().unwrap();
     let capacitors = catalog.capacitors_femtofarads().unwrap();
+    let (swappable, others) = match response {
+        LowPass => (resistors, capacitors),
+        HighPass => (capacitors, resistors),
+    };
+
     let mut errors = Vec::new();
-    for (at, &a) in resistors.iter().enumerate() {
-        for &b in &resistors[at..] {
-            for &c1_femtofarads in &capacitors {
-                for &c2_femtofarads in &capacitors {
-                    let error = |r1_milliohms, r2_milliohms| {
+    for (at, &a) in swappable.iter().enumerate() {
+        for &b in &swappable[at..] {
+            for &x in &others {
+                for &y in &others {
+                    let error = |first, second| {
+                        let (r1_milliohms, r2_milliohms, c1_femtofarads, c2_femtofarads) =
+                            match response {
+                                LowPass => (first, second, x, y),
+                                HighPass => (x, y, first, second),
+                            };
                         let parts = Parts {
                             r1_milliohms,
                             r2_milliohms,
                             c1_femtofarads,
                             c2_femtofarads,
                         };
-                        textbook_error(&parts, request)
+                        textbook_error(&parts, request, response)
                     };
                     errors.extend(error(a, b).or(error(b, a)));
                 }
@@ -138,6 +169,15 @@ fn every_error(catalog: &Catalog, request: &Request) -> Vec<f64> {
 
 #[test]
 fn it_finds_what_the_textbook_does_by_trying_everything() {
+    assert_finds_what_the_textbook_does(LowPass);
+}
+
+#[test]
+fn so_it_does_for_high_pass() {
+    assert_finds_what_the_textbook_does(HighPass);
+}
+
+fn assert_finds_what_the_textbook_does(response: Response) {
     let catalog = load(table("resistors-e24"), table("capacitors-e12"));
     for base in [
         request(1_000.0, 0.7071, 0.01, 10.0),
@@ -149,7 +189,7 @@ fn it_finds_what_the_textbook_does_by_trying_everything() {
             ..request(3_400.0, 0.7071, 0.03, 10.0)
         },
     ] {
-        let expected = every_error(&catalog, &base);
+        let expected = every_error(&catalog, &base, response);
         assert!(!expected.is_empty(), "{base:?}");
 
         for max_results in [1, 25, i64::MAX] {
@@ -157,8 +197,8 @@ fn it_finds_what_the_textbook_does_by_trying_everything() {
                 max_results,
                 ..base.clone()
             };
-            let designs = search(&catalog, &request);
-            assert_keeps_the_rules(&catalog, &request, &designs);
+            let designs = search(&catalog, &request, response);
+            assert_keeps_the_rules(&catalog, &request, response, &designs);
             assert_eq!(
                 designs.len(),
                 expected.len().min(max_results as usize),
@@ -180,13 +220,13 @@ fn threads_that_share_a_catalog_get_what_each_would_alone() {
     let one_thread = || stet::Limits::new().loop_threads(1);
     let alone: Vec<_> = requests
         .iter()
-        .map(|r| one_thread().run(|| search(&catalog, r)))
+        .map(|r| one_thread().run(|| search(&catalog, r, LowPass)))
         .collect();
 
     thread::scope(|scope| {
         for (request, expected) in requests.iter().zip(&alone) {
             assert_eq!(expected.len(), 10);
-            scope.spawn(|| assert_eq!(search(&catalog, request), *expected));
+            scope.spawn(|| assert_eq!(search(&catalog, request, LowPass), *expected));
         }
     });
 }
@@ -202,9 +242,11 @@ fn the_widest_tables_are_searched_even_with_no_real_limits() {
             max_results: 1000,
             ..request(1e3, 0.7071, tolerance, max_spread)
         };
-        let designs = search(&catalog, &request);
-        assert_eq!(designs.len(), 1000);
-        assert_keeps_the_rules(&catalog, &request, &designs);
+        for response in [LowPass, HighPass] {
+            let designs = search(&catalog, &request, response);
+            assert_eq!(designs.len(), 1000);
+            assert_keeps_the_rules(&catalog, &request, response, &designs);
+        }
     }
 }
 
@@ -218,7 +260,7 @@ fn a_long_list_from_the_widest_tables_fits_in_memory() {
     let limits = stet::Limits::new().memory(128 << 20);
     let designs = stet::block_on(limits.over(catalog.search(&request))).unwrap();
     assert_eq!(designs.len(), 20_000);
-    assert_keeps_the_rules(&catalog, &request, &designs);
+    assert_keeps_the_rules(&catalog, &request, LowPass, &designs);
 }
 
 #[test]
@@ -259,7 +301,7 @@ fn a_long_search_yields_and_can_be_dropped() {
     assert!(poll_once(pending.as_mut()).is_pending());
 
     drop(pending);
-    assert_eq!(search(&catalog, &request).len(), 10);
+    assert_eq!(search(&catalog, &request, LowPass).len(), 10);
 }
 
 #[test]
