@@ -1,5 +1,8 @@
 //! Tests the built library, with real files and real threads.
 
+#[path = "library/filter.rs"]
+mod filter;
+
 use std::f64::consts::TAU;
 use std::future::{poll_fn, Future};
 use std::pin::Pin;
