@@ -1,8 +1,10 @@
 // Finds a resistor and a capacitor for the buffered first-order stage of an odd-order filter.
 
+part proofs/first_order
+
 import ./circuit { first_order_hz }
 import ./design { ResultLimit, Target, Tolerance }
-import ./search { Canceled, may_go_on }
+import ./search { Canceled, all_ascend, is_before, may_go_on }
 import ./series { Series, Value }
 
 // The first-order stage that's wanted. Spread and sensitivity don't limit one.
@@ -74,11 +76,17 @@ pub fn best_pairs(resistors: Series, capacitors: Series, request: PairRequest) -
   claim if succeeds { are_the_best_pairs(result, resistors, capacitors, request) }
   claim succeeds or may_go_on returned false
 
+  proof all_ascend(resistors)
+  proof all_ascend(capacitors)
   var pairs = List<Pair>()
-  for c in capacitors {
+  for round, c in capacitors {
+    invariant has_tried(pairs, resistors, capacitors, request, round, 0)
+
     if not may_go_on() { fail Canceled {} }
 
-    for r in resistors {
+    for at, r in resistors {
+      invariant has_tried(pairs, resistors, capacitors, request, round, at)
+
       frequency_hz = first_order_hz(r, c)
       error = frequency_hz / request.frequency_hz - 1.0
       if error.abs() <= request.tolerance {
@@ -95,6 +103,17 @@ pub fn best_pairs(resistors: Series, capacitors: Series, request: PairRequest) -
 }
 
 fn keep_best(edit pairs: List<Pair>, room: ResultLimit) {
+  proved require has_no_repeats(pairs) and every pair in pairs { not pair.error.is_nan() }
+
+  claim has_no_repeats(pairs) and is_ranked(pairs) and pairs.size <= room
+  claim every kept in pairs { is_listed(kept, old pairs) }
+  claim every pair: Pair {
+    if is_kept_or_outdone(pair, old pairs, room) { is_kept_or_outdone(pair, pairs, room) }
+  }
+
   pairs.sort_by(pair => (pair.error.abs(), pair.r_milliohms, pair.c_femtofarads))
+  spec sorted = pairs
+  prove every pair: Pair { survives_cut(pair, sorted, room) } by { cut_is_fair(pair, sorted, room) }
+
   pairs.truncate(room)
 }

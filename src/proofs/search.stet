@@ -2,7 +2,7 @@
 
 part of search
 
-proof fn all_ascend(values: Series) {
+pub proof fn all_ascend(values: Series) {
   claim every j in 0..values.size {
     every i in 0..j { values[i] < values[j] }
   }
@@ -112,7 +112,7 @@ spec fn is_answer(
 }
 
 // Whether a value comes before this position in a series. All of them come before its end.
-spec fn is_before(value: Value, values: [Value], at: Int) -> Bool {
+pub spec fn is_before(value: Value, values: [Value], at: Int) -> Bool {
   at >= values.size or (at >= 0 and value < values[at])
 }
 
