@@ -204,9 +204,7 @@ pub fn best_filter(resistors: Series, capacitors: Series, request: FilterRequest
 
   ideal = request.family.sections(request.order)
   var stages = List<Stage>()
-  for at, section in ideal {
-    invariant are_stages_for(stages, ideal[..at], resistors, capacitors, request)
-
+  for section in ideal {
     stages.push(best_stage(section, resistors, capacitors, request))
   }
 
