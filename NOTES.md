@@ -29,6 +29,7 @@ Rules 1 to 7 are about every second-order stage, low-pass or high-pass, alone or
 - Sensitivities and Q's error are rounded before they're compared with their limits, to 12 decimal
   places and at most 14 digits. So a limit that needs more, such as 2/3, may refuse a design that's
   exactly at it, and a design that's over a limit by less than the rounding is allowed.
+- A least spread and a whole filter's gains are rounded in the same way, so a Q of 1 needs just 4.
 - In a low-pass stage R1 is never larger than R2, and in a high-pass stage C2 is never larger than
   C1. Swapping them gives the same cutoff and Q with a higher gain sensitivity, so that design isn't
   listed as well.

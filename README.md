@@ -1,12 +1,18 @@
 # Sallen-Key Value Finder
 A library for Rust programs that finds resistors and capacitors that you can buy for a unity-gain
-Sallen-Key low-pass filter. It reads series tables from files, searches their combinations on all
-cores, and returns the best designs with their cutoff, Q and sensitivities.
+Sallen-Key filter, low-pass or high-pass. It reads series tables from files, searches their
+combinations on all cores, and returns the best designs with their cutoff, Q and sensitivities. Ask
+it for one stage, or for a whole Butterworth, Bessel or Chebyshev filter.
 
-    in ── R1 ──┬── R2 ──┬── buffer ──┬── out      cutoff = 1 / (2π √(R1 R2 C1 C2))
-               │        C2           │
+    in ── R1 ──┬── R2 ──┬── buffer ──┬── out      Low-pass
+               │        C2           │            cutoff = 1 / (2π √(R1 R2 C1 C2))
                │      ground         │            Q = √(R1 R2 C1 C2) / (C2 (R1 + R2))
                └──────── C1 ─────────┘
+
+    in ── C1 ──┬── C2 ──┬── buffer ──┬── out      High-pass
+               │        R2           │            cutoff = 1 / (2π √(R1 R2 C1 C2))
+               │      ground         │            Q = √(R1 R2 C1 C2) / (R1 (C1 + C2))
+               └──────── R1 ─────────┘
 
 ## Try it
 Build the crate, and run the small caller in hosts/rust. After the two tables, it takes the cutoff
@@ -88,18 +94,68 @@ fn main() -> Result<(), Box<dyn std::error::Error>> {
 }
 ```
 
+- `search` is for low-pass, and `search_high_pass` takes the same request.
 - Parts come back as whole milliohms and femtofarads, so they're exactly the tables' values.
 - The cutoff is the natural frequency. The combined error is the sum of the magnitudes of the
   relative errors in cutoff and Q. If nothing meets the request, the list is empty.
-- **A `max_sensitivity` below 0.5 rejects every design,** since Q's sensitivity to each capacitor is
-  always ±0.5 in this circuit, and to each resistor it's less. To get sturdier designs, lower
-  `max_gain_sensitivity`, which limits Q's sensitivity to the amplifier's gain.
+- **A `max_sensitivity` below 0.5 rejects every design,** since Q's sensitivity is always ±0.5 to a
+  low-pass stage's capacitors and a high-pass stage's resistors. To the other parts it's less. To
+  get sturdier designs, lower `max_gain_sensitivity`, which limits Q's sensitivity to the
+  amplifier's gain.
 - Loading blocks the polling thread while it reads. A search yields as it goes, and dropping its
   future cancels it. Several threads may search one catalog at once.
 - With 1,344 resistors and 216 capacitors, a search at 1% takes 0.04 to 0.5 s on four cores. If its
   limits reject nearly everything, the time grows with the tolerance: 1.5 s at 5%, 17 s at 50%, and
   a minute or more from 90%. Such a search can hold the polling thread for 2 s at a time. The
-  supplied tables take under 2 s in all.
+  supplied tables take under 2 s in all. Those times are for low-pass, and high-pass can take about
+  half as long again.
+
+## Whole filters
+```rust
+use stet_sallenkey::{stet, Catalog, Family, FilterRequest, Response, Stage};
+
+fn main() -> Result<(), Box<dyn std::error::Error>> {
+    let resistors = ["tables/resistors-e24.txt".to_string()];
+    let capacitors = ["tables/capacitors-e12.txt".to_string()];
+    let catalog = stet::block_on(Catalog::load(&resistors, &capacitors))?;
+
+    let request = FilterRequest {
+        response: Response::HighPass,
+        family: Family::Chebyshev { ripple_db: 1.0 },
+        order: 5,
+        cutoff_hz: 1000.0,
+        tolerance: 0.02,
+        max_spread: 150.0,
+        max_sensitivity: 0.5,
+        max_gain_sensitivity: None,
+        max_results: 3,
+        gains_at_hz: vec![2000.0, 500.0],
+    };
+    let filter = stet::block_on(catalog.search_filter(&request))?;
+    for stage in &filter.stages {
+        match stage {
+            Stage::FirstOrder { pairs, .. } => println!("{:?}", pairs.first()),
+            Stage::SecondOrder { designs, .. } => println!("{:?}", designs.first()),
+        }
+    }
+    if let Some(figures) = filter.figures {
+        println!("Within {:.3} dB of the ideal", figures.deviation_db);
+    }
+    Ok(())
+}
+```
+
+- The order is from 1 to 10, the ripple from 0.01 to 3 dB, and the cutoff and `gains_at_hz` from
+  0.001 Hz to 1 GHz.
+- Butterworth and Bessel filters are at half power at the cutoff. A Chebyshev filter's cutoff is the
+  edge of its ripple band. Its even orders ripple above 0 dB, and its odd orders below.
+- The stages come in order of rising Q. Each has its targets, the least spread that gives exactly
+  that Q, and the list that a single search gives. An odd order begins with a buffered resistor and
+  capacitor, which spread and sensitivity don't limit.
+- The figures are for each stage's first design: the gains beside the ideal's, the half-power
+  frequency to one part in a million, and the largest deviation from the ideal in the passband, to
+  0.001 dB. If nothing meets a stage, its list is empty and there are no figures.
+- It takes as long as its stages' searches, one after another, and is canceled in the same way.
 
 ## Tables
 A table is a text file that lists **every value, in every decade,** in ohms or farads. So it can be a
@@ -113,7 +169,7 @@ capacitors.
 ```
 
 ## What's proved
-The claims are on `Catalog.load` and `Catalog.search`, in sallenkey.stet. They're about calls that
+The claims are on `Catalog.load` and the three searches, in sallenkey.stet. They're about calls that
 return, so none says how long one takes.
 
 **Loading,** for any files:
@@ -125,9 +181,10 @@ return, so none says how long one takes.
 
 This proof stops at the single word. That `4.7k` is read as 4,700 ohms is only tested.
 
-**Searching,** for every catalog and request. A search fails only when its check for a cancel says to
-stop. Otherwise:
-- Each part is one of the catalog's values for its kind, and R1 is never larger than R2.
+**Searching for a stage,** low-pass or high-pass, for every catalog and request. A search fails only
+when its check for a cancel says to stop. Otherwise:
+- Each part is one of the catalog's values for its kind. For low-pass R1 is never larger than R2,
+  and for high-pass C2 is never larger than C1.
 - The ratio of the resistors, and that of the capacitors, is within the spread limit.
 - Each reported sensitivity is within its limit, and both errors are within the tolerance.
 - The designs are sorted by combined error, and ties by R1, R2, C1 and then C2. No choice of parts
@@ -143,13 +200,33 @@ This proof stops at the equations, and takes their figures as the circuit's. The
 100. That rounding is proved to move a figure of up to 100 by at most 1e-12, and a larger one by at
 most one part in 1e13.
 
-It's also proved that no index or sum in the library's own code can panic.
+**Searching for a whole filter,** which also fails only when its check for a cancel says to stop:
+- There's a stage for each section from src/family.stet, in order, with that section's targets.
+- Each second-order stage's list keeps all of the rules above, for its targets and your limits.
+- A first-order stage's pairs are the catalog's values, within the tolerance, and at most
+  `max_results`. They're sorted by the error's magnitude, and ties by R and then C. None is listed
+  twice, and none is left out unless the list is full of earlier ones.
+- There are figures just when every stage's list has something in it. They're what src/cascade.stet
+  computes from the frequency and Q of each stage's first design, with a gain for each of your
+  frequencies, in your order.
+
+This proof stops at the mathematics. That the targets make the filter that you named, and that the
+figures are accurate, is only tested.
+
+It's also proved that no index or sum in the library's own code can panic. That a stage's targets
+are finite and above 0 is checked on every call.
 
 ## What's only tested
 - That the equations are the circuit's. They're compared with its node equations, and with the
   textbook's sensitivities. The Rust tests also try every combination, with formulas of their own.
 - That the rounding lets through a figure that's exactly at its limit.
-- That no circuit is lost by putting the smaller resistor first.
+- That no circuit is lost by listing just one order of the resistors, or for high-pass of the
+  capacitors.
+- That the targets make the named filter, with Q rising. Every order is compared with its family's
+  defining polynomial.
+- A whole filter's gains, half-power frequency and deviation, and the scaling and mirroring of its
+  frequencies. They're compared with closed forms, and with fine sampling of the listed parts'
+  response. The scans in src/cascade.stet size their steps to catch even the narrowest peak.
 - That a word's number and prefix give the right value, and that a load's error names the right
   file and line.
 - That the four files in tables/ hold the standard series. Each value is compared with E96's
@@ -160,4 +237,4 @@ It's also proved that no index or sum in the library's own code can panic.
   the Rust caller. test/hosts.sh runs the Rust tests.
 
 A request's numbers are checked at run time, and one that's out of range or NaN is rejected as
-`InvalidArgument`.
+`InvalidArgument`, with a message that names it.
