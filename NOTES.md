@@ -17,10 +17,14 @@ Rules 1 to 7 are about every second-order stage, low-pass or high-pass, alone or
 8. Each supplied table holds the standard series that it's named for.
 9. A first-order stage uses only my parts, keeps my tolerance, and leaves out no better pair.
 10. The stages' targets make the filter that I named, and each stage has just the list that a single
-    search for its targets gives.
+    search for its targets gives. My source drives the first stage, and no other.
 11. A whole filter's figures are those of each stage's first design, and there are none if a stage
     has no design. Its gain in the passband never deviates from the ideal's by more than I'm told,
     plus 0.001 dB.
+12. With a source, the cutoff, Q and whole-filter figures that I'm shown are those that I'd get from
+    that source. A high-pass request with one above 0 is refused, and never answered without it.
+13. With no source, or one of 0, I get the answers for a perfect source, as quickly. Programs and
+    command lines that give none work unchanged.
 
 ## Other rules
 - A figure that's exactly at its limit is allowed. The limits on spread and sensitivity may be
@@ -32,7 +36,11 @@ Rules 1 to 7 are about every second-order stage, low-pass or high-pass, alone or
 - A least spread and a whole filter's gains are rounded in the same way, so a Q of 1 needs just 4.
 - In a low-pass stage R1 is never larger than R2, and in a high-pass stage C2 is never larger than
   C1. Swapping them gives the same cutoff and Q with a higher gain sensitivity, so that design isn't
-  listed as well.
+  listed as well. But in a stage that's driven by a source above 0, swapping the resistors changes
+  the cutoff and Q, so R1 may be the larger. Every choice of parts is then a design of its own, even
+  two with the same cutoff and Q, such as 1.2k with 3k and 2.4k with 1.8k from 600 Ω.
+- A source isn't a part, so the spread is that of the resistors that I buy. Q's sensitivity to R1 is
+  to that resistor alone, while the source stays as it is.
 - Designs with equal errors are ordered by R1, R2, C1 and then C2, smallest first. Those that differ
   only in impedance, such as 1k with 100n and 10k with 10n, are all listed.
 - A first-order stage's pairs are ordered by the magnitude of their errors, and then by R and C.
@@ -46,5 +54,7 @@ Rules 1 to 7 are about every second-order stage, low-pass or high-pass, alone or
   the file, and for a bad value its line.
 - A value is a whole number of milliohms up to 1 TΩ, or of femtofarads up to 1 F. Anything else is
   refused and never rounded, and so are commas, unit letters and the form 4k7.
+- The caller's source is a plain number of ohms, such as 600, 0.05 or 1e6, with no prefix. One that
+  isn't a whole number of milliohms is refused and never rounded.
 - A table's line ends at LF, at CR LF or at a CR alone. Nothing else ends a comment, not even a form
   feed or one of Unicode's line separators.
