@@ -5,6 +5,7 @@ must only panic explicitly
 import io
 import system
 
+import ./src/circuit { high_pass, low_pass }
 import ./src/design { Design, Request }
 import ./src/filter { Filter, FilterRequest, are_figures_of, are_stages_for, is_unmet }
 import ./src/search { Canceled, are_the_best, leads_with_the_best }
@@ -91,33 +92,33 @@ export fn Catalog.capacitors_femtofarads(self) -> List<Value> { @capacitors }
 // The list is empty if there are none.
 export fn Catalog.search(self, request: Request) waits -> List<Design> fails Canceled {
   claim if succeeds {
-    are_the_best(result, @resistors, @capacitors, request, :low_pass)
+    are_the_best(result, @resistors, @capacitors, request, low_pass)
   }
 
   // I'm never told that there's no design when there is one, or shown a worse one first.
   claim if succeeds {
-    leads_with_the_best(result, @resistors, @capacitors, request, :low_pass)
+    leads_with_the_best(result, @resistors, @capacitors, request, low_pass)
   }
 
   // A search only fails if it's canceled.
   claim succeeds or search.may_go_on returned false
 
-  search.best_designs(@resistors, @capacitors, request, :low_pass)
+  search.best_designs(@resistors, @capacitors, request, low_pass)
 }
 
 // Returns the best high-pass designs, as `search` does for low-pass.
 export fn Catalog.search_high_pass(self, request: Request) waits -> List<Design> fails Canceled {
   claim if succeeds {
-    are_the_best(result, @resistors, @capacitors, request, :high_pass)
+    are_the_best(result, @resistors, @capacitors, request, high_pass)
   }
 
   claim if succeeds {
-    leads_with_the_best(result, @resistors, @capacitors, request, :high_pass)
+    leads_with_the_best(result, @resistors, @capacitors, request, high_pass)
   }
 
   claim succeeds or search.may_go_on returned false
 
-  search.best_designs(@resistors, @capacitors, request, :high_pass)
+  search.best_designs(@resistors, @capacitors, request, high_pass)
 }
 
 // Returns the stages of a whole filter, each with its targets and the best parts for them, and

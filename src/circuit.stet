@@ -5,6 +5,8 @@
 //                │        C2           │                         │        R2           │
 //                │      ground         │                         │      ground         │
 //                └──────── C1 ─────────┘                         └──────── R1 ─────────┘
+//
+// A low-pass stage's source may have a resistance of its own, which is in series with R1.
 
 part proofs/circuit
 
@@ -15,6 +17,16 @@ import ./series { Value }
 
 // Which frequencies get through: those below the cutoff, or those above it.
 pub type Response = low_pass | high_pass
+
+// The resistance of whatever drives a stage, in milliohms. A perfect source has none.
+pub type Source = Int where 0 <= it <= 1_000_000_000, "must be from 0 to 1 MΩ"
+
+// How a stage's parts are wired and driven. The high-pass equations are only for a perfect source.
+pub data Setup { response: Response, source: Source } where response is :low_pass or source == 0
+
+// These have a perfect source.
+pub const low_pass = Setup { response: :low_pass, source: 0 }
+pub const high_pass = Setup { response: :high_pass, source: 0 }
 
 // A second-order stage's four components.
 pub data Parts {
@@ -54,13 +66,14 @@ fn quality<T: Float>(r1: T, r2: T, c1: T, c2: T, gain: T) -> T {
   time_constant(r1, r2, c1, c2) / (r1 * c2 + r2 * c2 + (1.0 - gain) * (r1 * c1))
 }
 
-fn Parts.floats(self) -> [F64; 4] {
-  [F64(@r1_milliohms), F64(@r2_milliohms), F64(@c1_femtofarads), F64(@c2_femtofarads)]
+// Returns the values that go into the equations, where R1 and the source count as one resistor.
+fn Parts.floats(self, source: Source) -> [F64; 4] {
+  [F64(@r1_milliohms + source), F64(@r2_milliohms), F64(@c1_femtofarads), F64(@c2_femtofarads)]
 }
 
 // Returns the natural frequency.
-pub fn Parts.cutoff_hz(self) -> F64 {
-  [r1, r2, c1, c2] = @floats()
+pub fn Parts.cutoff_hz(self, setup: Setup) -> F64 {
+  [r1, r2, c1, c2] = @floats(setup.source)
   attoseconds_per_second / (tau * time_constant(r1, r2, c1, c2))
 }
 
@@ -71,21 +84,32 @@ pub fn first_order_hz(r_milliohms: Value, c_femtofarads: Value) -> F64 {
 
 // Larger resistors never raise the cutoff, even by a rounding error. The search relies on this to
 // skip values.
-pub proof fn cutoff_falls(smaller: Parts, larger: Parts) {
+pub proof fn cutoff_falls(smaller: Parts, larger: Parts, setup: Setup) {
   require smaller.r1_milliohms <= larger.r1_milliohms, smaller.r2_milliohms <= larger.r2_milliohms
   require smaller.c1_femtofarads == larger.c1_femtofarads
   require smaller.c2_femtofarads == larger.c2_femtofarads
 
-  claim 0.0 < larger.cutoff_hz() <= smaller.cutoff_hz() <= 1e18
+  claim 0.0 < larger.cutoff_hz(setup) <= smaller.cutoff_hz(setup) <= 1e18
 
-  [r1, r2, c1, c2] = smaller.floats()
-  [larger_r1, larger_r2, _, _] = larger.floats()
+  [r1, r2, c1, c2] = smaller.floats(setup.source)
+  [larger_r1, larger_r2, _, _] = larger.floats(setup.source)
   time_constant_grows(r1, r2, larger_r1, larger_r2, c1, c2)
   frequency_falls(time_constant(r1, r2, c1, c2), time_constant(larger_r1, larger_r2, c1, c2))
 }
 
 // A high-pass stage's Q is √(R1 R2 C1 C2) / (R1 (C1 + C2) + (1 - gain) R2 C2). That's the low-pass
 // equation with R1 and C2 trading places, and likewise R2 and C1, so the one serves for both.
+//
+// Both cases start from the same floats as the cutoff, so that a search shares its square root.
+pub fn Parts.q(self, setup: Setup) -> F64 {
+  [r1, r2, c1, c2] = @floats(setup.source)
+  match setup.response {
+    :low_pass => quality(r1, r2, c1, c2, 1.0)
+    :high_pass => quality(c2, c1, r2, r1, 1.0)
+  }
+}
+
+// Returns the low-pass parts that have this high-pass stage's Q.
 fn Parts.mirrored(self) -> Parts {
   Parts {
     r1_milliohms: @c2_femtofarads,
@@ -93,18 +117,6 @@ fn Parts.mirrored(self) -> Parts {
     c1_femtofarads: @r2_milliohms,
     c2_femtofarads: @r1_milliohms,
   }
-}
-
-pub fn Parts.q(self, response: Response) -> F64 {
-  match response {
-    :low_pass => @low_pass_q()
-    :high_pass => @mirrored().low_pass_q()
-  }
-}
-
-fn Parts.low_pass_q(self) -> F64 {
-  [r1, r2, c1, c2] = @floats()
-  quality(r1, r2, c1, c2, 1.0)
 }
 
 // A figure, with its derivatives by R1, R2, C1, C2 and the gain.
@@ -115,15 +127,15 @@ fn sloped_q(r1: F64, r2: F64, c1: F64, c2: F64) -> Sloped {
   quality(dual_r1, dual_r2, dual_c1, dual_c2, dual_gain)
 }
 
-pub fn Parts.sensitivities(self, response: Response) -> Sensitivities {
+pub fn Parts.sensitivities(self, setup: Setup) -> Sensitivities {
   // So no design meets a lower limit, and the search needn't look for one.
-  claim if response is :low_pass { result.c1 == fixed_sensitivity }
-  claim if response is :high_pass { result.r2 == fixed_sensitivity }
+  claim if setup.response is :low_pass { result.c1 == fixed_sensitivity }
+  claim if setup.response is :high_pass { result.r2 == fixed_sensitivity }
 
-  match response {
-    :low_pass => @low_pass_sensitivities()
+  match setup.response {
+    :low_pass => @low_pass_sensitivities(setup.source)
     :high_pass => {
-      mirror = @mirrored().low_pass_sensitivities()
+      mirror = @mirrored().low_pass_sensitivities(0)
       Sensitivities {
         r1: mirror.c2,
         r2: mirror.c1,
@@ -135,18 +147,20 @@ pub fn Parts.sensitivities(self, response: Response) -> Sensitivities {
   }
 }
 
-fn Parts.low_pass_sensitivities(self) -> Sensitivities {
+fn Parts.low_pass_sensitivities(self, source: Source) -> Sensitivities {
   claim result.c1 == fixed_sensitivity
 
   // Q depends only on ratios and halving is exact, so this changes no figure. It keeps the product
   // of the four values below 1e60, which is as far as the prover follows rounding errors.
-  whole = @floats()
+  whole = @floats(source)
   [r1, r2, c1, c2] = [whole[0] / 2.0, whole[1] / 2.0, whole[2] / 2.0, whole[3] / 2.0]
   q = sloped_q(r1, r2, c1, c2)
   proof c1_sensitivity_is_half(r1, r2, c1, c2)
 
+  // A resistor that's 1% high doesn't make the source's resistance any higher.
+  r1_alone = F64(@r1_milliohms) / 2.0
   Sensitivities {
-    r1: without_noise(r1 * q.d[0] / q.v),
+    r1: without_noise(r1_alone * q.d[0] / q.v),
     r2: without_noise(r2 * q.d[1] / q.v),
     c1: without_noise(c1 * q.d[2] / q.v),
     c2: without_noise(c2 * q.d[3] / q.v),

@@ -1,6 +1,6 @@
 // What an engineer asks for, and whether a choice of parts meets it.
 
-import ./circuit { Parts, Response, Sensitivities, without_noise }
+import ./circuit { Parts, Sensitivities, Setup, without_noise }
 import ./series { Value }
 
 pub type Target = F64 where it > 0.0 and it.is_finite(), "must be finite and above 0"
@@ -42,18 +42,20 @@ pub data Design {
   sensitivities: Sensitivities,
 }
 
-pub fn Request.cutoff_error(self, parts: Parts) -> F64 { parts.cutoff_hz() / @cutoff_hz - 1.0 }
+pub fn Request.cutoff_error(self, parts: Parts, setup: Setup) -> F64 {
+  parts.cutoff_hz(setup) / @cutoff_hz - 1.0
+}
 
 // Standard values can give a round Q, such as 5.5, that's exactly at the tolerance. They can't give
 // a round cutoff, which has pi in it.
 //
 // It's inlined so that it shares the cutoff's square root. Without that, a search takes 45% longer.
-inline fn Request.q_error(self, parts: Parts, response: Response) -> F64 {
-  without_noise(parts.q(response) / @q - 1.0)
+inline fn Request.q_error(self, parts: Parts, setup: Setup) -> F64 {
+  without_noise(parts.q(setup) / @q - 1.0)
 }
 
-pub fn Request.combined_error(self, parts: Parts, response: Response) -> F64 {
-  @cutoff_error(parts).abs() + @q_error(parts, response).abs()
+pub fn Request.combined_error(self, parts: Parts, setup: Setup) -> F64 {
+  @cutoff_error(parts, setup).abs() + @q_error(parts, setup).abs()
 }
 
 pub fn Request.allows_spread(self, a: Value, b: Value) -> Bool {
@@ -71,10 +73,10 @@ fn Request.allows_sensitivities(self, found: Sensitivities) -> Bool {
 // the rounding with the code that they judge.
 
 // Whether a design's figures are those of its parts, and its errors those of its figures.
-spec fn is_truthful(design: Design, request: Request, response: Response) -> Bool {
-  identical(design.cutoff_hz, design.parts.cutoff_hz())
-    and identical(design.q, design.parts.q(response))
-    and identical(design.sensitivities, design.parts.sensitivities(response))
+spec fn is_truthful(design: Design, request: Request, setup: Setup) -> Bool {
+  identical(design.cutoff_hz, design.parts.cutoff_hz(setup))
+    and identical(design.q, design.parts.q(setup))
+    and identical(design.sensitivities, design.parts.sensitivities(setup))
     and identical(design.cutoff_error, design.cutoff_hz / request.cutoff_hz - 1.0)
     and identical(design.q_error, without_noise(design.q / request.q - 1.0))
     and identical(design.combined_error, design.cutoff_error.abs() + design.q_error.abs())
@@ -99,40 +101,38 @@ spec fn is_within_tolerance(design: Design, tolerance: F64) -> Bool {
   design.cutoff_error.abs() <= tolerance and design.q_error.abs() <= tolerance
 }
 
-pub spec fn meets(design: Design, request: Request, response: Response) -> Bool {
-  is_truthful(design, request, response)
+pub spec fn meets(design: Design, request: Request, setup: Setup) -> Bool {
+  is_truthful(design, request, setup)
     and is_within_spread(design.parts, request.max_spread)
     and is_within_sensitivity(design.sensitivities, request)
     and is_within_tolerance(design, request.tolerance)
 }
 
 // Returns the design that these parts make, or none if it breaks one of the request's limits.
-pub fn Request.judge(self, parts: Parts, response: Response) -> Design? {
-  claim if result is some(design) { design.parts == parts and meets(design, self, response) }
+pub fn Request.judge(self, parts: Parts, setup: Setup) -> Design? {
+  claim if result is some(design) { design.parts == parts and meets(design, self, setup) }
   claim if result is none {
-    every design: Design {
-      not (design.parts == parts and meets(design, self, response))
-    }
+    every design: Design { not (design.parts == parts and meets(design, self, setup)) }
   }
 
   if not @allows_spread(parts.r1_milliohms, parts.r2_milliohms) { return none }
   if not @allows_spread(parts.c1_femtofarads, parts.c2_femtofarads) { return none }
 
-  cutoff_error = @cutoff_error(parts)
-  q_error = @q_error(parts, response)
+  cutoff_error = @cutoff_error(parts, setup)
+  q_error = @q_error(parts, setup)
   if not @allows_error(cutoff_error) or not @allows_error(q_error) { return none }
 
   // Differentiating costs the most, so it comes last.
-  sensitivities = parts.sensitivities(response)
+  sensitivities = parts.sensitivities(setup)
   if not @allows_sensitivities(sensitivities) { return none }
 
   Design {
     parts,
-    cutoff_hz: parts.cutoff_hz(),
-    q: parts.q(response),
+    cutoff_hz: parts.cutoff_hz(setup),
+    q: parts.q(setup),
     cutoff_error,
     q_error,
-    combined_error: @combined_error(parts, response),
+    combined_error: @combined_error(parts, setup),
     sensitivities,
   }
 }

@@ -1,3 +1,5 @@
+import ./circuit { high_pass, low_pass }
+
 // 1k, 4k, 100n and 1n give 7957.7 Hz, a Q of 4 and a gain sensitivity of 20.
 const sample = Parts {
   r1_milliohms: 1_000_000,
@@ -14,12 +16,12 @@ const loose = Request {
   max_sensitivity: 1.0,
 }
 
-fn Request.accepts(self, parts: Parts, response: Response = :low_pass) -> Bool {
-  @judge(parts, response) is not none
+fn Request.accepts(self, parts: Parts, setup: Setup = low_pass) -> Bool {
+  @judge(parts, setup) is not none
 }
 
 test "a design reports what it achieves, and its signed errors" {
-  design = loose.judge(sample, :low_pass) else panic("the sample meets the request")
+  design = loose.judge(sample, low_pass) else panic("the sample meets the request")
   expect design.parts == sample and design.sensitivities.gain == 20.0
   expect design.cutoff_hz.to_fixed(3) == "7957.747" and design.q == 4.0
   expect design.cutoff_error.to_fixed(6) == "-0.005282" and design.q_error == 0.25
@@ -59,9 +61,9 @@ test "a spread may be exactly at the limit, whichever part is larger" {
 
 test "a component sensitivity of 0.5 is always met, and less never is" (parts: Parts) {
   open = Request { ..loose, tolerance: 1e30, max_spread: F64.infinity() }
-  response = each(Response.all)
-  expect Request { ..open, max_sensitivity: 0.5 }.accepts(parts, response)
-  expect not Request { ..open, max_sensitivity: 0.499999 }.accepts(parts, response)
+  setup = each(low_pass, high_pass)
+  expect Request { ..open, max_sensitivity: 0.5 }.accepts(parts, setup)
+  expect not Request { ..open, max_sensitivity: 0.499999 }.accepts(parts, setup)
 }
 
 test "the gain sensitivity has a limit of its own" {
@@ -126,7 +128,17 @@ test "an error in Q of any size may be at the tolerance, and not above it" (
   }
 
   times = F64(Int(10).pow(decade))
-  request = Request { ..unlimited, cutoff_hz: parts.cutoff_hz(), q: F64(q) / times }
+  request = Request { ..unlimited, cutoff_hz: parts.cutoff_hz(low_pass), q: F64(q) / times }
   expect Request { ..request, tolerance: times - 1.0 }.accepts(parts)
   expect decade == 0 or not Request { ..request, tolerance: times - 1.001 }.accepts(parts)
+}
+
+test "the spread is that of the resistors that are bought, without the source" {
+  setup = Setup { ..low_pass, source: 3_000_000 }  // With R1, this makes 4k, the same as R2.
+  parts = Parts { ..sample, c1_femtofarads: 1_000_000 }
+  expect Request { ..loose, max_spread: 4.0 }.accepts(parts, setup)
+  expect not Request { ..loose, max_spread: 3.999 }.accepts(parts, setup)
+
+  equal = Parts { ..parts, r1_milliohms: 4_000_000 }
+  expect Request { ..loose, max_spread: 1.0 }.accepts(equal, setup)
 }

@@ -1,7 +1,7 @@
 // Designs a whole filter, by searching for each of its stages.
 
 import ./cascade { Section, deviation_db, gain_db, half_power }
-import ./circuit { Response, without_noise }
+import ./circuit { Response, Setup, without_noise }
 import ./design { Design, Request, ResultLimit, SensitivityLimit, SpreadLimit, Target, Tolerance }
 import ./family { Family, Order }
 import ./first_order { Pair, PairRequest, are_the_best_pairs, best_pairs }
@@ -113,7 +113,8 @@ spec fn lists_the_best(
         max_results: request.max_results,
       }
 
-      are_the_best(designs, resistors, capacitors, single, request.response)
+      setup = Setup { response: request.response, source: 0 }
+      are_the_best(designs, resistors, capacitors, single, setup)
     }
   }
 }
@@ -243,7 +244,8 @@ fn best_stage(
         max_results: request.max_results,
       }
 
-      designs = best_designs(resistors, capacitors, single, request.response)
+      setup = Setup { response: request.response, source: 0 }
+      designs = best_designs(resistors, capacitors, single, setup)
       :second_order(single.cutoff_hz, single.q, without_noise(4.0 * single.q * single.q), designs)
     }
   }

@@ -5,7 +5,7 @@ part proofs/search
 import parallel
 import tasks
 
-import ./circuit { Parts, Response, cutoff_falls, fixed_sensitivity }
+import ./circuit { Parts, Setup, cutoff_falls, fixed_sensitivity }
 import ./design { Design, Request, meets }
 import ./series { Series, Value }
 import ./shortlist {
@@ -32,8 +32,8 @@ spec fn can_be_bought(parts: Parts, resistors: [Value], capacitors: [Value]) -> 
 
 // Swapping a low-pass stage's resistors, or a high-pass stage's capacitors, leaves the cutoff and Q
 // as they were. This is the order that has the lower gain sensitivity, and the only one listed.
-spec fn is_sturdier_order(parts: Parts, response: Response) -> Bool {
-  match response {
+spec fn is_sturdier_order(parts: Parts, setup: Setup) -> Bool {
+  match setup.response {
     :low_pass => parts.r1_milliohms <= parts.r2_milliohms
     :high_pass => parts.c2_femtofarads <= parts.c1_femtofarads
   }
@@ -45,11 +45,11 @@ pub spec fn qualifies(
   resistors: [Value],
   capacitors: [Value],
   request: Request,
-  response: Response,
+  setup: Setup,
 ) -> Bool {
   can_be_bought(design.parts, resistors, capacitors)
-    and is_sturdier_order(design.parts, response)
-    and meets(design, request, response)
+    and is_sturdier_order(design.parts, setup)
+    and meets(design, request, setup)
 }
 
 pub spec fn all_qualify(
@@ -57,9 +57,9 @@ pub spec fn all_qualify(
   resistors: [Value],
   capacitors: [Value],
   request: Request,
-  response: Response,
+  setup: Setup,
 ) -> Bool {
-  every design in designs { qualifies(design, resistors, capacitors, request, response) }
+  every design in designs { qualifies(design, resistors, capacitors, request, setup) }
 }
 
 // Whether every design that qualifies is listed, unless the list is full of better ones.
@@ -68,10 +68,10 @@ pub spec fn omits_none(
   resistors: [Value],
   capacitors: [Value],
   request: Request,
-  response: Response,
+  setup: Setup,
 ) -> Bool {
   every design: Design {
-    if qualifies(design, resistors, capacitors, request, response) {
+    if qualifies(design, resistors, capacitors, request, setup) {
       (any listed in designs { listed.parts == design.parts })
         or (designs.size == request.max_results
           and every listed in designs { outranks(listed, design) })
@@ -85,14 +85,14 @@ pub spec fn are_the_best(
   resistors: [Value],
   capacitors: [Value],
   request: Request,
-  response: Response,
+  setup: Setup,
 ) -> Bool {
-  all_qualify(designs, resistors, capacitors, request, response)
+  all_qualify(designs, resistors, capacitors, request, setup)
     and is_best_first(designs)
     and designs.size <= request.max_results
     and has_no_repeats(designs)
     and is_ranked(designs)
-    and omits_none(designs, resistors, capacitors, request, response)
+    and omits_none(designs, resistors, capacitors, request, setup)
 }
 
 // Whether there's a first design whenever any qualifies, and none has a smaller error than it.
@@ -101,10 +101,10 @@ pub spec fn leads_with_the_best(
   resistors: [Value],
   capacitors: [Value],
   request: Request,
-  response: Response,
+  setup: Setup,
 ) -> Bool {
   every design: Design {
-    if qualifies(design, resistors, capacitors, request, response) {
+    if qualifies(design, resistors, capacitors, request, setup) {
       designs.size > 0 and designs[0].combined_error <= design.combined_error
     }
   }
@@ -120,15 +120,13 @@ pub fn best_designs(
   resistors: Series,
   capacitors: Series,
   request: Request,
-  response: Response,
+  setup: Setup,
 ) -> List<Design> fails Canceled {
-  claim if succeeds {
-    all_qualify(result, resistors, capacitors, request, response)
-  }
+  claim if succeeds { all_qualify(result, resistors, capacitors, request, setup) }
 
   claim if succeeds { is_best_first(result) and result.size <= request.max_results }
   claim if succeeds { has_no_repeats(result) and is_ranked(result) }
-  claim if succeeds { omits_none(result, resistors, capacitors, request, response) }
+  claim if succeeds { omits_none(result, resistors, capacitors, request, setup) }
   claim succeeds or may_go_on returned false
 
   // Every design would be rejected, and with no finds to narrow it, the search could take minutes.
@@ -137,28 +135,28 @@ pub fn best_designs(
   proof all_ascend(capacitors)
   var shortlist = Shortlist.new(request.max_results)
   for round, c1 in capacitors {
-    invariant has_merged(shortlist, resistors, capacitors, request, response, round, 0)
+    invariant has_merged(shortlist, resistors, capacitors, request, setup, round, 0)
 
     var first = 0
     while first < capacitors.size {
       invariant 0 <= first <= capacitors.size
-      invariant has_merged(shortlist, resistors, capacitors, request, response, round, first)
+      invariant has_merged(shortlist, resistors, capacitors, request, setup, round, first)
 
       if not may_go_on() { fail Canceled {} }
 
       batch = capacitors[first..].first_items(batch_size(request))
       found = parallel.map(batch, c2 => {
-        best_with_capacitors(resistors, c1, c2, request, response, shortlist.branch())
+        best_with_capacitors(resistors, c1, c2, request, setup, shortlist.branch())
       })
 
       spec bar = shortlist.bar
       proof bar_is_fair(shortlist)
       prove every at in 0..batch.size {
-        is_answer(found[at], resistors, c1, capacitors[first + at], request, response, bar)
+        is_answer(found[at], resistors, c1, capacitors[first + at], request, setup, bar)
       }
 
       for at, designs in found {
-        invariant has_merged(shortlist, resistors, capacitors, request, response, round, first + at)
+        invariant has_merged(shortlist, resistors, capacitors, request, setup, round, first + at)
         invariant every design: Design {
           design.combined_error <= bar or shortlist.accounts_for(design)
         }
@@ -178,7 +176,7 @@ fn best_with_capacitors(
   c1: Value,
   c2: Value,
   request: Request,
-  response: Response,
+  setup: Setup,
   take shortlist: Shortlist,
 ) -> List<Design> {
   require shortlist.designs.is_empty()
@@ -186,10 +184,10 @@ fn best_with_capacitors(
   proved require shortlist.room == request.max_results
     and identical(shortlist.bar, shortlist.first_bar)
 
-  claim is_answer(result, resistors, c1, c2, request, response, (old shortlist).bar)
+  claim is_answer(result, resistors, c1, c2, request, setup, (old shortlist).bar)
 
   if not request.allows_spread(c1, c2) { return [] }
-  if response is :high_pass and c2 > c1 { return [] }
+  if setup.response is :high_pass and c2 > c1 { return [] }
 
   // The cutoff falls as either resistor grows. So the values of R2 that are near enough to the
   // target form a run, whose end only moves down as R1 moves up.
@@ -197,15 +195,15 @@ fn best_with_capacitors(
   var end = resistors.size
   for start, r1 in resistors {
     invariant identical(shortlist.first_bar, (old shortlist).bar)
-    invariant has_tried(shortlist, resistors, c1, c2, request, response, start, resistors.size, end)
+    invariant has_tried(shortlist, resistors, c1, c2, request, setup, start, resistors.size, end)
 
     // Only a high-pass stage's R2 may be smaller than its R1.
-    lowest = if response is :high_pass { 0 } else { start }
+    lowest = if setup.response is :high_pass { 0 } else { start }
     if lowest >= end { break }
 
     for at in reverse lowest..end {
       invariant identical(shortlist.first_bar, (old shortlist).bar)
-      invariant has_tried(shortlist, resistors, c1, c2, request, response, start, at, end)
+      invariant has_tried(shortlist, resistors, c1, c2, request, setup, start, at, end)
 
       parts = Parts {
         r1_milliohms: r1,
@@ -215,14 +213,14 @@ fn best_with_capacitors(
       }
 
       reach = min(request.tolerance, shortlist.bar)
-      cutoff_error = request.cutoff_error(parts)
-      proof skips_are_fair(parts, request, response, shortlist)
+      cutoff_error = request.cutoff_error(parts, setup)
+      proof skips_are_fair(parts, request, setup, shortlist)
       if cutoff_error > reach { break }
 
       if cutoff_error < -reach {
         end = at
-      } else if request.combined_error(parts, response) <= shortlist.bar {
-        if request.judge(parts, response) is some(design) { shortlist.offer(design) }
+      } else if request.combined_error(parts, setup) <= shortlist.bar {
+        if request.judge(parts, setup) is some(design) { shortlist.offer(design) }
       }
     }
   }

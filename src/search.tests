@@ -1,5 +1,7 @@
 import random
 
+import ./circuit { high_pass, low_pass }
+
 const e6 = [10, 15, 22, 33, 47, 68]
 
 // Returns the E6 values in `count` decades, of which the lowest is 10 times `unit`.
@@ -24,12 +26,12 @@ const butterworth = Request {
 }
 
 // Tries every combination, with no window, no shortlist and no threads.
-fn plain_search(rs: [Value], cs: [Value], request: Request, response: Response) -> List<Design> {
+fn plain_search(rs: [Value], cs: [Value], request: Request, setup: Setup) -> List<Design> {
   var designs = List<Design>()
   for r1 in rs {
-    for r2 in rs.filter(r => response is :high_pass or r >= r1) {
+    for r2 in rs.filter(r => setup.response is :high_pass or r >= r1) {
       for c1 in cs {
-        for c2 in cs.filter(c => response is :low_pass or c <= c1) {
+        for c2 in cs.filter(c => setup.response is :low_pass or c <= c1) {
           parts = Parts {
             r1_milliohms: r1,
             r2_milliohms: r2,
@@ -37,7 +39,7 @@ fn plain_search(rs: [Value], cs: [Value], request: Request, response: Response) 
             c2_femtofarads: c2,
           }
 
-          if request.judge(parts, response) is some(design) { designs.push(design) }
+          if request.judge(parts, setup) is some(design) { designs.push(design) }
         }
       }
     }
@@ -50,10 +52,9 @@ fn plain_search(rs: [Value], cs: [Value], request: Request, response: Response) 
 }
 
 test "it finds a Butterworth filter" {
-  response = each(Response.all)
-  found = best_designs(resistors, capacitors, butterworth, response)
-  expect not found.is_empty()
-    and found == plain_search(resistors, capacitors, butterworth, response)
+  setup = each(low_pass, high_pass)
+  found = best_designs(resistors, capacitors, butterworth, setup)
+  expect not found.is_empty() and found == plain_search(resistors, capacitors, butterworth, setup)
 }
 
 fn pick<T: Copy>(edit rng: random.Rng, choices: [T]) -> T { choices[rng.below(choices.size)] }
@@ -79,8 +80,8 @@ test "it finds just what trying every combination does" (seed: u64) {
     max_results: pick(edit rng, [1, 2, 10, 10_000]),
   }
 
-  response = each(Response.all)
-  expect best_designs(rs, cs, request, response) == plain_search(rs, cs, request, response)
+  setup = each(low_pass, high_pass)
+  expect best_designs(rs, cs, request, setup) == plain_search(rs, cs, request, setup)
 }
 
 type FewValues = List<Value> where it.size <= 5
@@ -88,9 +89,9 @@ type FewValues = List<Value> where it.size <= 5
 test "so it does for any values and any request" (rs: FewValues, cs: FewValues, request: Request) {
   r_series = series.in_order(rs)
   c_series = series.in_order(cs)
-  response = each(Response.all)
-  expect best_designs(r_series, c_series, request, response)
-    == plain_search(r_series, c_series, request, response)
+  setup = each(low_pass, high_pass)
+  expect best_designs(r_series, c_series, request, setup)
+    == plain_search(r_series, c_series, request, setup)
 }
 
 test "an exact match is found with no tolerance, and its ties come smallest resistors first" {
@@ -103,12 +104,12 @@ test "an exact match is found with no tolerance, and its ties come smallest resi
 
   request = Request {
     ..butterworth,
-    cutoff_hz: parts.cutoff_hz(),
-    q: parts.q(:low_pass),
+    cutoff_hz: parts.cutoff_hz(low_pass),
+    q: parts.q(low_pass),
     tolerance: 0.0,
   }
 
-  found = best_designs(resistors, capacitors, request, :low_pass)
+  found = best_designs(resistors, capacitors, request, low_pass)
   expect found.map(design => design.parts.r1_milliohms) == [1_000_000, 10_000_000]
   expect found[1].parts == parts
 }
@@ -121,13 +122,13 @@ test "a request that nothing meets has no designs" {
     Request { ..butterworth, max_gain_sensitivity: 0.4 },
   )
 
-  expect best_designs(resistors, capacitors, request, :low_pass).is_empty()
+  expect best_designs(resistors, capacitors, request, low_pass).is_empty()
 }
 
 test "a canceled search fails, and doesn't pass off what it has as the best" {
-  response = each(Response.all)
+  setup = each(low_pass, high_pass)
   _ = tasks.within(1s, () => {
     _ = tasks.sleep(2s)
-    expect best_designs(resistors, capacitors, butterworth, response) fails Canceled {}
+    expect best_designs(resistors, capacitors, butterworth, setup) fails Canceled {}
   })
 }

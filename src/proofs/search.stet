@@ -24,13 +24,13 @@ proof fn error_grows(cutoff: F64, higher: F64, target: F64) {
   prove cutoff / target <= higher / target
 }
 
-proof fn error_falls(smaller: Parts, larger: Parts, request: Request) {
+proof fn error_falls(smaller: Parts, larger: Parts, request: Request, setup: Setup) {
   require is_no_larger(smaller, larger)
 
-  claim request.cutoff_error(larger) <= request.cutoff_error(smaller)
+  claim request.cutoff_error(larger, setup) <= request.cutoff_error(smaller, setup)
 
-  cutoff_falls(smaller, larger)
-  error_grows(larger.cutoff_hz(), smaller.cutoff_hz(), request.cutoff_hz)
+  cutoff_falls(smaller, larger, setup)
+  error_grows(larger.cutoff_hz(setup), smaller.cutoff_hz(setup), request.cutoff_hz)
 }
 
 // Whether the search skips this design because of what it saw when it tried some parts.
@@ -38,41 +38,35 @@ spec fn is_ruled_out(
   design: Design,
   tried: Parts,
   request: Request,
-  response: Response,
+  setup: Setup,
   bar: F64,
 ) -> Bool {
   reach = min(request.tolerance, bar)
-  error = request.cutoff_error(tried)
+  error = request.cutoff_error(tried, setup)
   (error > reach and is_no_larger(design.parts, tried))
     or (error < -reach and is_no_larger(tried, design.parts))
-    or (design.parts == tried and not (request.combined_error(tried, response) <= bar))
+    or (design.parts == tried and not (request.combined_error(tried, setup) <= bar))
 }
 
-proof fn is_above_bar(
-  design: Design,
-  tried: Parts,
-  request: Request,
-  response: Response,
-  bar: F64,
-) {
-  require meets(design, request, response), is_ruled_out(design, tried, request, response, bar)
+proof fn is_above_bar(design: Design, tried: Parts, request: Request, setup: Setup, bar: F64) {
+  require meets(design, request, setup), is_ruled_out(design, tried, request, setup, bar)
 
   claim not (design.combined_error <= bar)
 
   prove design.cutoff_error.abs() <= design.combined_error
 
-  if is_no_larger(design.parts, tried) { error_falls(design.parts, tried, request) }
-  if is_no_larger(tried, design.parts) { error_falls(tried, design.parts, request) }
+  if is_no_larger(design.parts, tried) { error_falls(design.parts, tried, request, setup) }
+  if is_no_larger(tried, design.parts) { error_falls(tried, design.parts, request, setup) }
 }
 
-proof fn skips_are_fair(tried: Parts, request: Request, response: Response, shortlist: Shortlist) {
+proof fn skips_are_fair(tried: Parts, request: Request, setup: Setup, shortlist: Shortlist) {
   claim every design: Design {
-    if meets(design, request, response)
-        and is_ruled_out(design, tried, request, response, shortlist.bar) {
+    if meets(design, request, setup)
+        and is_ruled_out(design, tried, request, setup, shortlist.bar) {
       shortlist.accounts_for(design)
     }
   } by {
-    is_above_bar(design, tried, request, response, shortlist.bar)
+    is_above_bar(design, tried, request, setup, shortlist.bar)
     bar_is_fair(shortlist)
   }
 }
@@ -84,11 +78,11 @@ spec fn qualifies_with(
   c1: Value,
   c2: Value,
   request: Request,
-  response: Response,
+  setup: Setup,
 ) -> Bool {
   design.parts.c1_femtofarads == c1
     and design.parts.c2_femtofarads == c2
-    and qualifies(design, resistors, [c1, c2], request, response)
+    and qualifies(design, resistors, [c1, c2], request, setup)
 }
 
 // What a branch hands back: the best designs with its capacitors, of those that are within its bar.
@@ -98,13 +92,13 @@ spec fn is_answer(
   c1: Value,
   c2: Value,
   request: Request,
-  response: Response,
+  setup: Setup,
   bar: F64,
 ) -> Bool {
-  (every design in designs { qualifies_with(design, resistors, c1, c2, request, response) })
+  (every design in designs { qualifies_with(design, resistors, c1, c2, request, setup) })
     and has_no_repeats(designs)
     and every design: Design {
-      if qualifies_with(design, resistors, c1, c2, request, response)
+      if qualifies_with(design, resistors, c1, c2, request, setup)
           and design.combined_error <= bar {
         is_kept_or_outdone(design, designs, request.max_results)
       }
@@ -128,17 +122,17 @@ spec fn has_merged(
   resistors: [Value],
   capacitors: [Value],
   request: Request,
-  response: Response,
+  setup: Setup,
   round: Int,
   at: Int,
 ) -> Bool {
   shortlist.room == request.max_results
     and identical(shortlist.first_bar, F64.infinity())
-    and all_qualify(shortlist.designs, resistors, capacitors, request, response)
+    and all_qualify(shortlist.designs, resistors, capacitors, request, setup)
     and has_no_repeats(shortlist.designs)
     and (every kept in shortlist.designs { is_merged(kept.parts, capacitors, round, at) })
     and every design: Design {
-      if qualifies(design, resistors, capacitors, request, response)
+      if qualifies(design, resistors, capacitors, request, setup)
           and is_merged(design.parts, capacitors, round, at) {
         shortlist.accounts_for(design)
       }
@@ -159,7 +153,7 @@ spec fn has_tried(
   c1: Value,
   c2: Value,
   request: Request,
-  response: Response,
+  setup: Setup,
   start: Int,
   at: Int,
   end: Int,
@@ -167,11 +161,11 @@ spec fn has_tried(
   shortlist.room == request.max_results
     and has_no_repeats(shortlist.designs)
     and (every kept in shortlist.designs {
-      qualifies_with(kept, resistors, c1, c2, request, response)
+      qualifies_with(kept, resistors, c1, c2, request, setup)
         and is_passed(kept.parts, resistors, start, at)
     })
     and every design: Design {
-      if qualifies_with(design, resistors, c1, c2, request, response)
+      if qualifies_with(design, resistors, c1, c2, request, setup)
           and not shortlist.accounts_for(design) {
         not is_passed(design.parts, resistors, start, at)
           and is_before(design.parts.r2_milliohms, resistors, end)
