@@ -5,7 +5,7 @@ must only panic explicitly
 import io
 import system
 
-import ./src/circuit { high_pass, low_pass }
+import ./src/circuit { Response, Setup, Source, high_pass, low_pass }
 import ./src/design { Design, Request }
 import ./src/filter { Filter, FilterRequest, are_figures_of, are_stages_for, is_unmet }
 import ./src/search { Canceled, are_the_best, leads_with_the_best }
@@ -119,6 +119,33 @@ export fn Catalog.search_high_pass(self, request: Request) waits -> List<Design>
   claim succeeds or search.may_go_on returned false
 
   search.best_designs(@resistors, @capacitors, request, high_pass)
+}
+
+// Returns the best designs for a stage whose source has this resistance, in series with R1. At 0,
+// they're those of `search` or `search_high_pass`.
+export fn Catalog.search_with_source(
+  self,
+  request: Request,
+  response: Response,
+  source_milliohms: Source,
+) waits -> List<Design> fails Canceled {
+  require response is :low_pass or source_milliohms == 0,
+    "high-pass doesn't take a source resistance, so it must be 0"
+
+  spec setup = Setup { response, source: source_milliohms }
+
+  claim if succeeds {
+    are_the_best(result, @resistors, @capacitors, request, setup)
+  }
+
+  claim if succeeds {
+    leads_with_the_best(result, @resistors, @capacitors, request, setup)
+  }
+
+  claim succeeds or search.may_go_on returned false
+
+  source = source_milliohms
+  search.best_designs(@resistors, @capacitors, request, Setup { response, source })
 }
 
 // Returns the stages of a whole filter, each with its targets and the best parts for them, and

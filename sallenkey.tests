@@ -121,3 +121,70 @@ test "high-pass designs come best first, and ties by their parts" {
   expect found.map(design => (design.combined_error * 100.0).to_fixed(4))
     == ["0.0297", "0.0297", "0.0361"]
 }
+
+const near_2750_hz = Request {
+  cutoff_hz: 2_750.0,
+  q: 0.74,
+  tolerance: 0.005,
+  max_spread: 10.0,
+  max_sensitivity: 0.5,
+  max_results: 3,
+}
+
+fn small_catalog() -> Catalog {
+  Catalog { resistors: ohms("3.3k 3.9k"), capacitors: farads("10n 22n") }
+}
+
+fn expect_only_design(found: [Design], resistors: Str) {
+  [design] = found else panic("there's just one design")
+  expect design.parts == parts_of(resistors, "22n 10n")
+  expect design.cutoff_hz.to_fixed(2) == "2751.34" and design.q.to_fixed(5) == "0.74162"
+  expect design.sensitivities.gain == 1.1
+}
+
+test "a source adds to R1 in the figures, and the parts are still the ones to buy" {
+  catalog = small_catalog()
+  request = Request { ..near_2750_hz, max_gain_sensitivity: each<F64?>(none, 1.1) }
+  expect_only_design(catalog.search_with_source(request, :low_pass, 600_000), "3.3k 3.9k")
+
+  stricter = Request { ..request, max_gain_sensitivity: 1.09 }
+  expect catalog.search_with_source(stricter, :low_pass, 600_000).is_empty()
+}
+
+test "a source of 0 is the same as none" {
+  expect_only_design(small_catalog().search_with_source(near_2750_hz, :low_pass, 0), "3.9k 3.9k")
+  expect_only_design(small_catalog().search(near_2750_hz), "3.9k 3.9k")
+}
+
+test "designs for a source come best first" {
+  request = Request {
+    ..near_2750_hz,
+    cutoff_hz: 1_000.0,
+    q: 0.7071,
+    tolerance: 0.01,
+    max_gain_sensitivity: 0.9,
+  }
+
+  found = with_e12("e24").search_with_source(request, :low_pass, 600_000)
+  expect found.map(design => design.parts) == [
+    parts_of("1.2k 3k", "100n 47n"),
+    parts_of("2.4k 12k", "47n 15n"),
+    parts_of("180k 300k", "1n 470p"),
+  ]
+
+  expect found[0].cutoff_hz.to_fixed(2) == "999.02" and found[0].q.to_fixed(5) == "0.70617"
+  expect found.map(design => (design.combined_error * 100.0).to_fixed(4))
+    == ["0.2301", "0.2322", "0.3547"]
+}
+
+// From 600 ohms, 1.2k with 3k and 2.4k with 1.8k both put 1.8k and 3k in the equations.
+test "with a source R1 may be the larger, whether or not other parts give the same cutoff and Q" {
+  request = Request { ..near_2750_hz, cutoff_hz: 1_000.0, q: 0.7071 }
+  two = Catalog { resistors: ohms("1.8k 2.4k"), capacitors: farads("47n 100n") }
+  expect two.search_with_source(request, :low_pass, 600_000).map(design => design.parts)
+    == [parts_of("2.4k 1.8k", "100n 47n")]
+
+  four = Catalog { ..two, resistors: ohms("1.2k 1.8k 2.4k 3k") }
+  expect four.search_with_source(request, :low_pass, 600_000).map(design => design.parts)
+    == [parts_of("1.2k 3k", "100n 47n"), parts_of("2.4k 1.8k", "100n 47n")]
+}

@@ -31,10 +31,11 @@ spec fn can_be_bought(parts: Parts, resistors: [Value], capacitors: [Value]) -> 
 }
 
 // Swapping a low-pass stage's resistors, or a high-pass stage's capacitors, leaves the cutoff and Q
-// as they were. This is the order that has the lower gain sensitivity, and the only one listed.
-spec fn is_sturdier_order(parts: Parts, setup: Setup) -> Bool {
+// as they were. This is the order that has the lower gain sensitivity, and the only one listed. But
+// a source adds to just one of the resistors, so then the two orders are different filters.
+spec fn is_listed_order(parts: Parts, setup: Setup) -> Bool {
   match setup.response {
-    :low_pass => parts.r1_milliohms <= parts.r2_milliohms
+    :low_pass => setup.source > 0 or parts.r1_milliohms <= parts.r2_milliohms
     :high_pass => parts.c2_femtofarads <= parts.c1_femtofarads
   }
 }
@@ -48,7 +49,7 @@ pub spec fn qualifies(
   setup: Setup,
 ) -> Bool {
   can_be_bought(design.parts, resistors, capacitors)
-    and is_sturdier_order(design.parts, setup)
+    and is_listed_order(design.parts, setup)
     and meets(design, request, setup)
 }
 
@@ -197,8 +198,8 @@ fn best_with_capacitors(
     invariant identical(shortlist.first_bar, (old shortlist).bar)
     invariant has_tried(shortlist, resistors, c1, c2, request, setup, start, resistors.size, end)
 
-    // Only a high-pass stage's R2 may be smaller than its R1.
-    lowest = if setup.response is :high_pass { 0 } else { start }
+    // R2 may be smaller than R1 wherever swapping them makes a different filter.
+    lowest = if setup.response is :high_pass or setup.source > 0 { 0 } else { start }
     if lowest >= end { break }
 
     for at in reverse lowest..end {

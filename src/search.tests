@@ -1,6 +1,6 @@
 import random
 
-import ./circuit { high_pass, low_pass }
+import ./circuit { Source, high_pass, low_pass }
 
 const e6 = [10, 15, 22, 33, 47, 68]
 
@@ -29,7 +29,7 @@ const butterworth = Request {
 fn plain_search(rs: [Value], cs: [Value], request: Request, setup: Setup) -> List<Design> {
   var designs = List<Design>()
   for r1 in rs {
-    for r2 in rs.filter(r => setup.response is :high_pass or r >= r1) {
+    for r2 in rs.filter(r => setup != low_pass or r >= r1) {
       for c1 in cs {
         for c2 in cs.filter(c => setup.response is :low_pass or c <= c1) {
           parts = Parts {
@@ -80,16 +80,22 @@ test "it finds just what trying every combination does" (seed: u64) {
     max_results: pick(edit rng, [1, 2, 10, 10_000]),
   }
 
-  setup = each(low_pass, high_pass)
+  source = pick<Source>(edit rng, [1, 50_000, 500_000, 20_000_000, 1_000_000_000])
+  setup = each(low_pass, high_pass, Setup { ..low_pass, source })
   expect best_designs(rs, cs, request, setup) == plain_search(rs, cs, request, setup)
 }
 
 type FewValues = List<Value> where it.size <= 5
 
-test "so it does for any values and any request" (rs: FewValues, cs: FewValues, request: Request) {
+test "so it does for any values and any request" (
+  rs: FewValues,
+  cs: FewValues,
+  request: Request,
+  source: Source,
+) {
   r_series = series.in_order(rs)
   c_series = series.in_order(cs)
-  setup = each(low_pass, high_pass)
+  setup = each(low_pass, high_pass, Setup { ..low_pass, source })
   expect best_designs(r_series, c_series, request, setup)
     == plain_search(r_series, c_series, request, setup)
 }
