@@ -154,7 +154,7 @@ export fn Catalog.search_filter(self, request: FilterRequest) waits -> Filter fa
   spec ideal = request.family.sections(request.order)
 
   claim if succeeds {
-    are_stages_for(result.stages, ideal, @resistors, @capacitors, request)
+    are_stages_for(result.stages, ideal, @resistors, @capacitors, request, 0)
   }
 
   // I'm given figures just when I can build the filter, and they're those of what I'd build.
@@ -168,7 +168,37 @@ export fn Catalog.search_filter(self, request: FilterRequest) waits -> Filter fa
 
   claim succeeds or search.may_go_on returned false
 
-  filter.best_filter(@resistors, @capacitors, request)
+  filter.best_filter(@resistors, @capacitors, request, 0)
+}
+
+// Returns a whole filter as `search_filter` does, for a source that has this resistance. It drives
+// only the first stage, and the gains are measured from its open-circuit voltage.
+export fn Catalog.search_filter_with_source(
+  self,
+  request: FilterRequest,
+  source_milliohms: Source,
+) waits -> Filter fails Canceled {
+  require request.response is :low_pass or source_milliohms == 0,
+    "high-pass doesn't take a source resistance, so it must be 0"
+
+  spec ideal = request.family.sections(request.order)
+
+  claim if succeeds {
+    are_stages_for(result.stages, ideal, @resistors, @capacitors, request, source_milliohms)
+  }
+
+  // I'm given figures just when I can build the filter, and they're those of what I'd build.
+  claim if succeeds {
+    (result.figures is none) == any stage in result.stages { is_unmet(stage) }
+  }
+
+  claim if succeeds and result.figures is some(figures) {
+    are_figures_of(figures, result.stages, ideal, request)
+  }
+
+  claim succeeds or search.may_go_on returned false
+
+  filter.best_filter(@resistors, @capacitors, request, source_milliohms)
 }
 
 fn load_values(paths: [Text], component: Component) -> Series fails LoadError {

@@ -77,9 +77,10 @@ pub fn Parts.cutoff_hz(self, setup: Setup) -> F64 {
   attoseconds_per_second / (tau * time_constant(r1, r2, c1, c2))
 }
 
-// Returns the frequency of a first-order stage, which is one resistor and one capacitor.
-pub fn first_order_hz(r_milliohms: Value, c_femtofarads: Value) -> F64 {
-  attoseconds_per_second / (tau * (F64(r_milliohms) * F64(c_femtofarads)))
+// Returns the frequency of a first-order stage, which is one resistor and one capacitor. The
+// source is in series with the resistor.
+pub fn first_order_hz(r_milliohms: Value, c_femtofarads: Value, source: Source) -> F64 {
+  attoseconds_per_second / (tau * (F64(r_milliohms + source) * F64(c_femtofarads)))
 }
 
 // Larger resistors never raise the cutoff, even by a rounding error. The search relies on this to

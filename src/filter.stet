@@ -1,7 +1,7 @@
 // Designs a whole filter, by searching for each of its stages.
 
 import ./cascade { Section, deviation_db, gain_db, half_power }
-import ./circuit { Response, Setup, without_noise }
+import ./circuit { Response, Setup, Source, without_noise }
 import ./design { Design, Request, ResultLimit, SensitivityLimit, SpreadLimit, Target, Tolerance }
 import ./family { Family, Order }
 import ./first_order { Pair, PairRequest, are_the_best_pairs, best_pairs }
@@ -85,19 +85,23 @@ spec fn aims_at(stage: Stage, section: Section, request: FilterRequest) -> Bool 
   }
 }
 
-// Whether a stage lists what a single search for its targets has to.
+// Whether a stage lists what a single search for its targets has to, from this source.
 spec fn lists_the_best(
   stage: Stage,
   resistors: [Value],
   capacitors: [Value],
   request: FilterRequest,
+  source: Source,
 ) -> Bool {
+  require request.response is :low_pass or source == 0
+
   match stage {
     :first_order(target_hz, pairs) => {
       single = PairRequest {
         frequency_hz: target_hz,
         tolerance: request.tolerance,
         max_results: request.max_results,
+        source,
       }
 
       are_the_best_pairs(pairs, resistors, capacitors, single)
@@ -113,23 +117,33 @@ spec fn lists_the_best(
         max_results: request.max_results,
       }
 
-      setup = Setup { response: request.response, source: 0 }
+      setup = Setup { response: request.response, source }
       are_the_best(designs, resistors, capacitors, single, setup)
     }
   }
 }
 
 // Whether there's a stage for each of the sections, in order, and each lists the best parts for it.
+// The source drives only the first.
 pub spec fn are_stages_for(
   stages: [Stage],
   sections: [Section],
   resistors: [Value],
   capacitors: [Value],
   request: FilterRequest,
+  source: Source,
 ) -> Bool {
+  require request.response is :low_pass or source == 0
+
   stages.size == sections.size and every at in 0..stages.size {
     aims_at(stages[at], sections[at], request)
-      and lists_the_best(stages[at], resistors, capacitors, request)
+      and lists_the_best(
+        stages[at],
+        resistors,
+        capacitors,
+        request,
+        if at == 0 { source } else { 0 },
+      )
   }
 }
 
@@ -185,12 +199,18 @@ pub spec fn are_figures_of(
   }
 }
 
-pub fn best_filter(resistors: Series, capacitors: Series, request: FilterRequest) -> Filter
-    fails Canceled {
+pub fn best_filter(
+  resistors: Series,
+  capacitors: Series,
+  request: FilterRequest,
+  source: Source,
+) -> Filter fails Canceled {
+  proved require request.response is :low_pass or source == 0
+
   spec sections = request.family.sections(request.order)
 
   claim if succeeds {
-    are_stages_for(result.stages, sections, resistors, capacitors, request)
+    are_stages_for(result.stages, sections, resistors, capacitors, request, source)
   }
 
   claim if succeeds {
@@ -205,8 +225,10 @@ pub fn best_filter(resistors: Series, capacitors: Series, request: FilterRequest
 
   ideal = request.family.sections(request.order)
   var stages = List<Stage>()
-  for section in ideal {
-    stages.push(best_stage(section, resistors, capacitors, request))
+  for at, section in ideal {
+    // Each later stage follows a buffer, which is a perfect source.
+    driver = if at == 0 { source } else { 0 }
+    stages.push(best_stage(section, resistors, capacitors, request, driver))
   }
 
   figures = figures_of(stages, ideal, request)
@@ -218,9 +240,15 @@ fn best_stage(
   resistors: Series,
   capacitors: Series,
   request: FilterRequest,
+  source: Source,
 ) -> Stage fails Canceled {
+  proved require request.response is :low_pass or source == 0
+
   claim if succeeds { aims_at(result, section, request) }
-  claim if succeeds { lists_the_best(result, resistors, capacitors, request) }
+  claim if succeeds {
+    lists_the_best(result, resistors, capacitors, request, source)
+  }
+
   claim succeeds or search.may_go_on returned false
 
   match section {
@@ -229,6 +257,7 @@ fn best_stage(
         frequency_hz: target(request.hertz(frequency)),
         tolerance: request.tolerance,
         max_results: request.max_results,
+        source,
       }
 
       :first_order(single.frequency_hz, best_pairs(resistors, capacitors, single))
@@ -244,7 +273,7 @@ fn best_stage(
         max_results: request.max_results,
       }
 
-      setup = Setup { response: request.response, source: 0 }
+      setup = Setup { response: request.response, source }
       designs = best_designs(resistors, capacitors, single, setup)
       :second_order(single.cutoff_hz, single.q, without_noise(4.0 * single.q * single.q), designs)
     }

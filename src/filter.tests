@@ -10,11 +10,12 @@ fn supplied(name: Str, component: series.Component) -> Series {
 }
 
 // Searches one of the supplied resistor tables, with E12 capacitors.
-fn filter_from(resistors: Str, request: FilterRequest) -> Filter {
+fn filter_from(resistors: Str, request: FilterRequest, source: Source = 0) -> Filter {
   best_filter(
     supplied("resistors-{resistors}.txt", :resistor),
     supplied("capacitors-e12.txt", :capacitor),
     request,
+    source,
   )
 }
 
@@ -107,6 +108,34 @@ test "a third-order Bessel low-pass" {
   found.expect_figures(["2000 Hz: -12.015, -12.000"], 998.5245, 4, "0.010")
 }
 
+test "a fourth-order Butterworth from 50 ohms, which drive only its first stage" {
+  found = filter_from("e96", butterworth, source: 50_000)
+  expect found.summary() == [
+    "1000.000 Hz, Q 0.54120: 8.25k 11.3k 18n 15n",
+    "1000.000 Hz, Q 1.30656: 2.74k 2.8k 150n 22n",
+  ]
+
+  :second_order(_, _, _, designs) = found.stages[0] else panic("the order is even")
+  expect designs[0].cutoff_hz.to_fixed(2) == "1000.14" and designs[0].q.to_fixed(5) == "0.54127"
+  expect found.stages[0].least_spread().to_fixed(3) == "1.172"
+  expect found.stages[1] == filter_from("e96", butterworth).stages[1]
+  found.expect_figures(["2000 Hz: -24.093, -24.099"], 999.86, 2, "0.004")
+}
+
+test "a third-order Bessel from 600 ohms, which drive only its first-order stage" {
+  request = FilterRequest { ..butterworth, family: :bessel, order: 3 }
+  found = filter_from("e96", request, source: 600_000)
+  expect found.summary() == [
+    "1322.676 Hz: 1.96k 47n, 4.87k 22n, 2.49k 39n",
+    "1447.617 Hz, Q 0.69105: 1.15k 4.75k 82n 27n",
+  ]
+
+  expect found.stages[0] is :first_order(_, pairs)
+    and pairs[0].frequency_hz.to_fixed(3) == "1322.764"
+  expect found.stages[1] == filter_from("e96", request).stages[1]
+  found.expect_figures(["2000 Hz: -12.011, -12.000"], 998.84, 2, "0.008")
+}
+
 test "a fifth-order Chebyshev high-pass" {
   found = filter_from("e24", chebyshev_high_pass)
   expect found.summary() == [
@@ -197,6 +226,7 @@ test "any parts give figures that are numbers, however far they are from the tar
   rs: FewValues,
   cs: FewValues,
   any_request: FilterRequest,
+  any_source: Source,
 ) {
   request = FilterRequest {
     ..any_request,
@@ -206,7 +236,8 @@ test "any parts give figures that are numbers, however far they are from the tar
     max_gain_sensitivity: none,
   }
 
-  found = best_filter(series.in_order(rs), series.in_order(cs), request)
+  source = if request.response is :low_pass { each(0, any_source) } else { 0 }
+  found = best_filter(series.in_order(rs), series.in_order(cs), request, source)
   figures = found.figures else panic("any parts will do")
   expect figures.half_power_hz > 0.0 and figures.half_power_hz.is_finite()
   expect figures.deviation_db.is_finite()

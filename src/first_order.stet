@@ -2,20 +2,25 @@
 
 part proofs/first_order
 
-import ./circuit { first_order_hz }
+import ./circuit { Source, first_order_hz }
 import ./design { ResultLimit, Target, Tolerance }
 import ./search { Canceled, all_ascend, is_before, may_go_on }
 import ./series { Series, Value }
 
 // The first-order stage that's wanted. Spread and sensitivity don't limit one.
-pub data PairRequest { frequency_hz: Target, tolerance: Tolerance, max_results: ResultLimit }
+pub data PairRequest {
+  frequency_hz: Target,
+  tolerance: Tolerance,
+  max_results: ResultLimit,
+  source: Source,
+}
 
 // A first-order stage's parts, and what they achieve. For low-pass, the resistor leads from the
 // input to the buffer, and the capacitor from there to ground. For high-pass, they trade places.
 pub data Pair {
   r_milliohms: Value,
   c_femtofarads: Value,
-  // 1 / (2π R C).
+  // 1 / (2π R C), with any source's resistance added to R.
   frequency_hz: F64,
   // Relative to the target, so -0.01 is 1% low.
   error: F64,
@@ -28,9 +33,10 @@ spec fn qualifies(
   capacitors: [Value],
   request: PairRequest,
 ) -> Bool {
+  hz = first_order_hz(pair.r_milliohms, pair.c_femtofarads, request.source)
   resistors.has(pair.r_milliohms)
     and capacitors.has(pair.c_femtofarads)
-    and identical(pair.frequency_hz, first_order_hz(pair.r_milliohms, pair.c_femtofarads))
+    and identical(pair.frequency_hz, hz)
     and identical(pair.error, pair.frequency_hz / request.frequency_hz - 1.0)
     and pair.error.abs() <= request.tolerance
 }
@@ -87,7 +93,7 @@ pub fn best_pairs(resistors: Series, capacitors: Series, request: PairRequest) -
     for at, r in resistors {
       invariant has_tried(pairs, resistors, capacitors, request, round, at)
 
-      frequency_hz = first_order_hz(r, c)
+      frequency_hz = first_order_hz(r, c, request.source)
       error = frequency_hz / request.frequency_hz - 1.0
       if error.abs() <= request.tolerance {
         pairs.push(Pair { r_milliohms: r, c_femtofarads: c, frequency_hz, error })

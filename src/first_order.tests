@@ -3,7 +3,12 @@ import tasks
 const resistors: List<Value> = [1_000_000, 2_200_000, 10_000_000]   // 1k, 2.2k and 10k
 const capacitors: List<Value> = [1_000_000, 2_200_000, 10_000_000]  // 1n, 2.2n and 10n
 
-const near_7_khz = PairRequest { frequency_hz: 7_200.0, tolerance: 0.01, max_results: 10 }
+const near_7_khz = PairRequest {
+  frequency_hz: 7_200.0,
+  tolerance: 0.01,
+  max_results: 10,
+  source: 0,
+}
 
 fn values_of(pairs: [Pair]) -> List<(Int, Int)> {
   pairs.map(pair => (pair.r_milliohms, pair.c_femtofarads))
@@ -17,6 +22,12 @@ test "a pair has its frequency and signed error, and ties come smallest resistor
 
   high = best_pairs(resistors, capacitors, PairRequest { ..near_7_khz, frequency_hz: 7_300.0 })
   expect high[0].error.to_fixed(6) == "-0.008998"
+}
+
+test "a source adds to the resistor, which is still listed as the one to buy" {
+  found = best_pairs(resistors, capacitors, PairRequest { ..near_7_khz, source: 1_200_000 })
+  expect values_of(found) == [(1_000_000, 10_000_000)]
+  expect found[0].frequency_hz.to_fixed(3) == "7234.316"
 }
 
 test "a pair may be exactly at the tolerance, and not beyond it" {
@@ -33,7 +44,7 @@ fn plain_search(rs: [Value], cs: [Value], request: PairRequest) -> List<(Int, In
   var found = List<(F64, Int, Int)>()
   for r in rs {
     for c in cs {
-      error = (first_order_hz(r, c) / request.frequency_hz - 1.0).abs()
+      error = (first_order_hz(r, c, request.source) / request.frequency_hz - 1.0).abs()
       if error <= request.tolerance { found.push((error, r, c)) }
     }
   }
@@ -59,6 +70,7 @@ test "so it does when many pairs tie, and the list overflows" {
     frequency_hz: each(1_000.0, 13_263.0, 1e6),
     tolerance: each(0.01, 0.5, 1e3),
     max_results: each(1, 2, 7, 100, Int.max_value()),
+    source: each(0, 1_000_000),
   }
 
   expect values_of(best_pairs(values, values, request)) == plain_search(values, values, request)
