@@ -6,8 +6,9 @@ use stet_sallenkey::{
 };
 
 const USAGE: &str = "\
-usage: find-values [--high-pass] RESISTOR_TABLE CAPACITOR_TABLE CUTOFF_HZ Q LIMITS
-       find-values [--high-pass] [--at HZ]... RESISTOR_TABLE CAPACITOR_TABLE CUTOFF_HZ FILTER LIMITS
+usage: find-values [OPTIONS] RESISTOR_TABLE CAPACITOR_TABLE CUTOFF_HZ Q LIMITS
+       find-values [OPTIONS] [--at HZ]... RESISTOR_TABLE CAPACITOR_TABLE CUTOFF_HZ FILTER LIMITS
+OPTIONS are --high-pass, or for low-pass --source OHMS
 LIMITS are TOLERANCE MAX_SPREAD MAX_SENSITIVITY [MAX_GAIN_SENSITIVITY]
 FILTER is butterworth:ORDER, bessel:ORDER or chebyshev:ORDER:RIPPLE_DB";
 
@@ -26,11 +27,16 @@ fn main() -> ExitCode {
 
 async fn run(mut args: &[String]) -> Result<(), Box<dyn Error>> {
     let mut response = Response::LowPass;
+    let mut source = 0;
     let mut gains_at_hz = Vec::new();
     loop {
         match args {
             [option, rest @ ..] if option == "--high-pass" => {
                 response = Response::HighPass;
+                args = rest;
+            }
+            [option, ohms, rest @ ..] if option == "--source" => {
+                source = source_milliohms(ohms)?;
                 args = rest;
             }
             [option, hertz, rest @ ..] if option == "--at" => {
@@ -65,10 +71,8 @@ async fn run(mut args: &[String]) -> Result<(), Box<dyn Error>> {
                 max_gain_sensitivity,
                 max_results: MAX_RESULTS,
             };
-            print_designs(&match response {
-                Response::LowPass => catalog.search(&request).await?,
-                Response::HighPass => catalog.search_high_pass(&request).await?,
-            });
+            let search = catalog.search_with_source(&request, response, source);
+            print_designs(&search.await?);
         }
         Shape::Filter { family, order } => {
             let request = FilterRequest {
@@ -83,7 +87,7 @@ async fn run(mut args: &[String]) -> Result<(), Box<dyn Error>> {
                 max_results: MAX_RESULTS,
                 gains_at_hz,
             };
-            print_filter(&catalog.search_filter(&request).await?);
+            print_filter(&catalog.search_filter_with_source(&request, source).await?);
         }
     }
 
@@ -116,6 +120,30 @@ fn shape(arg: &str) -> Result<Shape, String> {
 
 fn number(arg: &str) -> Result<f64, String> {
     arg.parse().map_err(|_| format!("{arg:?} isn't a number"))
+}
+
+/// Reads a number of ohms. The library checks its range.
+fn source_milliohms(arg: &str) -> Result<i64, String> {
+    let ohms = number(arg)?;
+    if ohms.is_nan() || decimal_places(arg)? > 3.0 {
+        return Err(format!(
+            "a source of {arg} ohms isn't a whole number of milliohms"
+        ));
+    }
+
+    // This only undoes the float's own error. A number that's too large stays out of range.
+    Ok((ohms * 1e3).round() as i64)
+}
+
+/// Returns how many decimal places a number needs. It reads the text, since a float drops some.
+fn decimal_places(arg: &str) -> Result<f64, String> {
+    let (digits, exponent) = arg.split_once(['e', 'E']).unwrap_or((arg, "0"));
+    let (whole, fraction) = digits.split_once('.').unwrap_or((digits, ""));
+    let last_nonzero = format!("{whole}{fraction}").rfind(|digit| matches!(digit, '1'..='9'));
+    Ok(match last_nonzero {
+        Some(at) => (at + 1) as f64 - whole.len() as f64 - number(exponent)?,
+        None => 0.0,
+    })
 }
 
 fn print_filter(filter: &Filter) {

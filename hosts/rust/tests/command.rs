@@ -130,3 +130,101 @@ fn it_says_what_is_wrong_with_a_request() {
         assert!(String::from_utf8(output.stderr).unwrap().contains(message));
     }
 }
+
+#[test]
+fn it_allows_for_a_source() {
+    let lines =
+        lines_of("--source 600 resistors-e24.txt capacitors-e12.txt 1000 0.7071 0.01 10 0.5 0.9");
+    assert!(lines[1].starts_with("1.2k 3k 100n 47n 999.02 0.7062 0.230% "));
+    assert!(lines[2].starts_with("2.4k 12k 47n 15n "));
+    assert!(lines[3].starts_with("180k 300k 1n 470p "));
+
+    let lines = lines_of(
+        "--at 2000 --source 600 resistors-e96.txt capacitors-e12.txt 1000 bessel:3 0.01 10 0.5",
+    );
+    assert!(lines[2].starts_with("1.96k 47n 1322.764 "));
+    assert!(lines.contains(&"Gain at 2000 Hz: -12.011 dB (ideal -12.000)".to_string()));
+}
+
+/// Returns the arguments for a request from the coarsest tables.
+fn coarse(options: &str, shape: &str) -> String {
+    format!("{options}resistors-e24.txt capacitors-e6.txt 1000 {shape} 0.05 10 0.5")
+}
+
+#[test]
+fn a_source_of_zero_changes_nothing() {
+    for response in ["", "--high-pass "] {
+        for shape in ["0.7071", "butterworth:3"] {
+            for zero in ["0", "-0", "0.0000", "0e-9"] {
+                assert_eq!(
+                    lines_of(&coarse(&format!("--source {zero} {response}"), shape)),
+                    lines_of(&coarse(response, shape))
+                );
+            }
+        }
+    }
+}
+
+#[test]
+fn a_source_is_read_to_the_milliohm() {
+    // With 1 milliohm and 1 farad, the frequency shows just what the source was taken to be.
+    let folder = env!("CARGO_TARGET_TMPDIR");
+    let (resistors, capacitors) = (format!("{folder}/1m.txt"), format!("{folder}/1.txt"));
+    std::fs::write(&resistors, "1m").unwrap();
+    std::fs::write(&capacitors, "1").unwrap();
+
+    for (ohms, milliohms) in [
+        ("0.001", 1.0),
+        ("1.001", 1_001.0),
+        ("+.05", 50.0),
+        ("600.000000", 600_000.0),
+        ("1500E-3", 1_500.0),
+        ("0.0005e1", 5.0),
+        ("1000000", 1e9),
+        ("1e6", 1e9),
+    ] {
+        let output = Command::new(env!("CARGO_BIN_EXE_find-values"))
+            .args(["--source", ohms, &resistors, &capacitors])
+            .args("1000 butterworth:1 1 10 0.5".split(' '))
+            .output()
+            .unwrap();
+        assert!(output.status.success(), "{output:?}");
+
+        let printed = String::from_utf8(output.stdout).unwrap();
+        let row: Vec<_> = printed.lines().nth(2).unwrap().split_whitespace().collect();
+        let expected_hz = 1e3 / (std::f64::consts::TAU * (1.0 + milliohms));
+        let error = row[2].parse::<f64>().unwrap() / expected_hz - 1.0;
+        assert!(error.abs() < 1e-6, "{ohms}: {row:?}");
+    }
+}
+
+#[test]
+fn it_says_what_is_wrong_with_a_source() {
+    let out_of_range = "source_milliohms: must be from 0 to 1 MΩ";
+    let not_whole = "isn't a whole number of milliohms";
+    let high_pass = "high-pass doesn't take a source resistance";
+    for (option, message) in [
+        ("-1", out_of_range),
+        ("-0.001", out_of_range),
+        ("1000000.001", out_of_range),
+        ("1e30", out_of_range),
+        ("inf", out_of_range),
+        ("0.0005", not_whole),
+        ("5e-4", not_whole),
+        ("600.00000000000000000001", not_whole),
+        ("1e-400", not_whole),
+        ("NaN", not_whole),
+        ("1k", "\"1k\" isn't a number"),
+        ("50 --high-pass", high_pass),
+        ("0.001 --high-pass", high_pass),
+    ] {
+        for shape in ["0.7071", "butterworth:3"] {
+            let output = find_values(&coarse(&format!("--source {option} "), shape));
+            assert_eq!(output.status.code(), Some(1));
+            assert!(output.stdout.is_empty());
+
+            let said = String::from_utf8(output.stderr).unwrap();
+            assert!(said.contains(message), "{option}: {said}");
+        }
+    }
+}
