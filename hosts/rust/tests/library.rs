@@ -26,6 +26,15 @@ fn search(catalog: &Catalog, request: &Request, response: Response) -> Vec<Desig
     }
 }
 
+fn search_from(
+    catalog: &Catalog,
+    request: &Request,
+    response: Response,
+    source: i64,
+) -> Vec<Design> {
+    stet::block_on(catalog.search_with_source(request, response, source)).unwrap()
+}
+
 fn poll_once<F: Future>(mut future: Pin<&mut F>) -> Poll<F::Output> {
     stet::block_on(poll_fn(|context| {
         Poll::Ready(future.as_mut().poll(context))
@@ -62,10 +71,15 @@ fn wide_catalog(name: &str, resistors: i32, capacitors: i32) -> Catalog {
 
 /// Returns the parts' combined error, or none if they break a limit. It uses the textbook's
 /// formulas, and nothing of the library's.
-fn textbook_error(parts: &Parts, request: &Request, response: Response) -> Option<f64> {
+fn textbook_error(
+    parts: &Parts,
+    request: &Request,
+    response: Response,
+    source: i64,
+) -> Option<f64> {
     let spread = |a: i64, b: i64| a.max(b) as f64 / a.min(b) as f64;
     let (r1, r2) = (
-        parts.r1_milliohms as f64 / 1e3,
+        (parts.r1_milliohms + source) as f64 / 1e3,
         parts.r2_milliohms as f64 / 1e3,
     );
     let (c1, c2) = (
@@ -100,6 +114,7 @@ fn assert_keeps_the_rules(
     catalog: &Catalog,
     request: &Request,
     response: Response,
+    source: i64,
     designs: &[Design],
 ) {
     let resistors = catalog.resistors_milliohms().unwrap();
@@ -118,22 +133,23 @@ fn assert_keeps_the_rules(
     for design in designs {
         let parts = &design.parts;
         match response {
-            LowPass => assert!(parts.r1_milliohms <= parts.r2_milliohms),
+            LowPass => assert!(source > 0 || parts.r1_milliohms <= parts.r2_milliohms),
             HighPass => assert!(parts.c2_femtofarads <= parts.c1_femtofarads),
         }
         assert!(resistors.contains(&parts.r1_milliohms) && resistors.contains(&parts.r2_milliohms));
         assert!(capacitors.contains(&parts.c1_femtofarads));
         assert!(capacitors.contains(&parts.c2_femtofarads));
 
-        let error =
-            textbook_error(parts, request, response).expect("the design is within every limit");
+        let error = textbook_error(parts, request, response, source)
+            .expect("the design is within every limit");
         assert!((error - design.combined_error).abs() < 1e-12, "{design:?}");
     }
 }
 
 /// Returns the errors of all the allowed designs, smallest first. A circuit and the one with its
 /// resistors swapped, or for high-pass its capacitors, count once, and are allowed if either is.
-fn every_error(catalog: &Catalog, request: &Request, response: Response) -> Vec<f64> {
+/// With a source, they're different filters, so each counts.
+fn every_error(catalog: &Catalog, request: &Request, response: Response, source: i64) -> Vec<f64> {
     let resistors = catalog.resistors_milliohms().unwrap();
     let capacitors = catalog.capacitors_femtofarads().unwrap();
     let (swappable, others) = match response {
@@ -158,9 +174,13 @@ fn every_error(catalog: &Catalog, request: &Request, response: Response) -> Vec<
                             c1_femtofarads,
                             c2_femtofarads,
                         };
-                        textbook_error(&parts, request, response)
+                        textbook_error(&parts, request, response, source)
                     };
-                    errors.extend(error(a, b).or(error(b, a)));
+                    if source > 0 && a != b {
+                        errors.extend(error(a, b).into_iter().chain(error(b, a)));
+                    } else {
+                        errors.extend(error(a, b).or(error(b, a)));
+                    }
                 }
             }
         }
@@ -172,15 +192,22 @@ fn every_error(catalog: &Catalog, request: &Request, response: Response) -> Vec<
 
 #[test]
 fn it_finds_what_the_textbook_does_by_trying_everything() {
-    assert_finds_what_the_textbook_does(LowPass);
+    assert_finds_what_the_textbook_does(LowPass, 0);
 }
 
 #[test]
 fn so_it_does_for_high_pass() {
-    assert_finds_what_the_textbook_does(HighPass);
+    assert_finds_what_the_textbook_does(HighPass, 0);
 }
 
-fn assert_finds_what_the_textbook_does(response: Response) {
+#[test]
+fn so_it_does_with_a_source() {
+    for source in [1, 600_000, 10_000_000] {
+        assert_finds_what_the_textbook_does(LowPass, source);
+    }
+}
+
+fn assert_finds_what_the_textbook_does(response: Response, source: i64) {
     let catalog = load(table("resistors-e24"), table("capacitors-e12"));
     for base in [
         request(1_000.0, 0.7071, 0.01, 10.0),
@@ -192,7 +219,7 @@ fn assert_finds_what_the_textbook_does(response: Response) {
             ..request(3_400.0, 0.7071, 0.03, 10.0)
         },
     ] {
-        let expected = every_error(&catalog, &base, response);
+        let expected = every_error(&catalog, &base, response, source);
         assert!(!expected.is_empty(), "{base:?}");
 
         for max_results in [1, 25, i64::MAX] {
@@ -200,8 +227,12 @@ fn assert_finds_what_the_textbook_does(response: Response) {
                 max_results,
                 ..base.clone()
             };
-            let designs = search(&catalog, &request, response);
-            assert_keeps_the_rules(&catalog, &request, response, &designs);
+            let designs = search_from(&catalog, &request, response, source);
+            if source == 0 {
+                assert_eq!(designs, search(&catalog, &request, response));
+            }
+
+            assert_keeps_the_rules(&catalog, &request, response, source, &designs);
             assert_eq!(
                 designs.len(),
                 expected.len().min(max_results as usize),
@@ -235,12 +266,28 @@ fn threads_that_share_a_catalog_get_what_each_would_alone() {
 }
 
 #[test]
+fn so_do_threads_with_different_sources() {
+    let catalog = load(table("resistors-e96"), table("capacitors-e12"));
+    let request = request(1e3, 0.8, 0.02, 10.0);
+    let from = |source| search_from(&catalog, &request, LowPass, source);
+    let alone = [0, 50_000, 600_000, 10_000_000].map(|source| (source, from(source)));
+
+    thread::scope(|scope| {
+        for (source, expected) in &alone {
+            scope.spawn(|| assert_eq!(from(*source), *expected));
+        }
+    });
+}
+
+#[test]
 fn the_widest_tables_are_searched_even_with_no_real_limits() {
     let catalog = widest_catalog("widest");
     assert_eq!(catalog.resistors_milliohms().unwrap().len(), 1344);
     assert_eq!(catalog.capacitors_femtofarads().unwrap().len(), 216);
 
-    for (tolerance, max_spread) in [(0.01, 10.0), (10.0, f64::INFINITY)] {
+    for (tolerance, max_spread, source) in
+        [(0.01, 10.0, 1_000_000_000), (10.0, f64::INFINITY, 600_000)]
+    {
         let request = Request {
             max_results: 1000,
             ..request(1e3, 0.7071, tolerance, max_spread)
@@ -248,8 +295,12 @@ fn the_widest_tables_are_searched_even_with_no_real_limits() {
         for response in [LowPass, HighPass] {
             let designs = search(&catalog, &request, response);
             assert_eq!(designs.len(), 1000);
-            assert_keeps_the_rules(&catalog, &request, response, &designs);
+            assert_keeps_the_rules(&catalog, &request, response, 0, &designs);
         }
+
+        let designs = search_from(&catalog, &request, LowPass, source);
+        assert_eq!(designs.len(), 1000);
+        assert_keeps_the_rules(&catalog, &request, LowPass, source, &designs);
     }
 }
 
@@ -263,7 +314,7 @@ fn a_long_list_from_the_widest_tables_fits_in_memory() {
     let limits = stet::Limits::new().memory(128 << 20);
     let designs = stet::block_on(limits.over(catalog.search(&request))).unwrap();
     assert_eq!(designs.len(), 20_000);
-    assert_keeps_the_rules(&catalog, &request, LowPass, &designs);
+    assert_keeps_the_rules(&catalog, &request, LowPass, 0, &designs);
 }
 
 #[test]

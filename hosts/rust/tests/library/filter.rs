@@ -9,6 +9,10 @@ fn search_filter(catalog: &Catalog, request: &FilterRequest) -> Filter {
     stet::block_on(catalog.search_filter(request)).unwrap()
 }
 
+fn filter_from(catalog: &Catalog, request: &FilterRequest, source: i64) -> Filter {
+    stet::block_on(catalog.search_filter_with_source(request, source)).unwrap()
+}
+
 fn chebyshev(ripple_db: f64) -> Family {
     Family::Chebyshev { ripple_db }
 }
@@ -33,19 +37,34 @@ fn every_kind() -> Vec<FilterRequest> {
     requests
 }
 
+/// Returns every kind with a perfect source, and the low-pass kinds with others too.
+fn every_kind_and_source() -> Vec<(FilterRequest, i64)> {
+    let mut requests = Vec::new();
+    for kind in every_kind() {
+        if kind.response == LowPass {
+            requests.extend([600_000, 1_000_000_000].map(|source| (kind.clone(), source)));
+        }
+        requests.push((kind, 0));
+    }
+
+    requests
+}
+
 /// Returns the gain of each stage's first parts in a row. It uses none of the library's figures.
-fn built_db(filter: &Filter, response: Response, hertz: f64) -> f64 {
+fn built_db(filter: &Filter, response: Response, source: i64, hertz: f64) -> f64 {
     let omega_rc = |r: i64, c: i64| TAU * hertz * r as f64 * c as f64 / 1e18;
-    let stage_db = |stage: &Stage| {
-        // These are the input's voltage, for 1 V at the output.
+    let stage_db = |(at, stage): (usize, &Stage)| {
+        let source = if at == 0 { source } else { 0 };
+
+        // These are the open-circuit voltage of what drives the stage, for 1 V at the output.
         let (real, imaginary) = match stage {
             Stage::FirstOrder { pairs, .. } => {
-                let x = omega_rc(pairs[0].r_milliohms, pairs[0].c_femtofarads);
+                let x = omega_rc(source + pairs[0].r_milliohms, pairs[0].c_femtofarads);
                 (1.0, if response == LowPass { x } else { -1.0 / x })
             }
             Stage::SecondOrder { designs, .. } => {
                 let parts = &designs[0].parts;
-                let (r1, r2) = (parts.r1_milliohms, parts.r2_milliohms);
+                let (r1, r2) = (source + parts.r1_milliohms, parts.r2_milliohms);
                 let (c1, c2) = (parts.c1_femtofarads, parts.c2_femtofarads);
                 let both = omega_rc(r1, c1) * omega_rc(r2, c2);
                 match response {
@@ -56,7 +75,7 @@ fn built_db(filter: &Filter, response: Response, hertz: f64) -> f64 {
         };
         -20.0 * f64::hypot(real, imaginary).log10()
     };
-    filter.stages.iter().map(stage_db).sum()
+    filter.stages.iter().enumerate().map(stage_db).sum()
 }
 
 /// Returns the gain of the stages' targets in a row.
@@ -92,12 +111,16 @@ fn the_figures_are_those_of_the_parts() {
     // The coarse tables miss the targets widely, so their gains can cross half power many times.
     let fine = load(table("resistors-e24"), table("capacitors-e6"));
     for catalog in [fine, wide_catalog("coarse", 1, 1)] {
-        for mut request in every_kind() {
+        for (mut request, source) in every_kind_and_source() {
             request.gains_at_hz = vec![1e9, 0.001, 999.0, 1e3, 999.0, 1_500.0];
             let response = request.response;
-            let filter = search_filter(&catalog, &request);
+            let filter = filter_from(&catalog, &request, source);
+            if source == 0 {
+                assert_eq!(filter, search_filter(&catalog, &request));
+            }
+
             let figures = filter.figures.as_ref().unwrap();
-            let built = |hertz| built_db(&filter, response, hertz);
+            let built = |hertz| built_db(&filter, response, source, hertz);
             let ideal = |hertz| targets_db(&filter, response, hertz);
 
             assert_eq!(figures.gains.len(), request.gains_at_hz.len());
@@ -131,7 +154,7 @@ fn the_figures_are_those_of_the_parts() {
 #[test]
 fn each_stage_lists_what_a_single_search_does() {
     let catalog = load(table("resistors-e24"), table("capacitors-e6"));
-    for kind in every_kind() {
+    for (kind, source) in every_kind_and_source() {
         let whole = FilterRequest {
             tolerance: 0.02,
             max_spread: 50.0,
@@ -139,7 +162,8 @@ fn each_stage_lists_what_a_single_search_does() {
             max_results: 7,
             ..kind
         };
-        for stage in search_filter(&catalog, &whole).stages {
+        let stages = filter_from(&catalog, &whole, source).stages;
+        for (at, stage) in stages.into_iter().enumerate() {
             if let Stage::SecondOrder {
                 target_hz,
                 target_q,
@@ -152,7 +176,11 @@ fn each_stage_lists_what_a_single_search_does() {
                     max_results: 7,
                     ..request(target_hz, target_q, 0.02, 50.0)
                 };
-                assert_eq!(designs, search(&catalog, &single, whole.response));
+                let expected = match at {
+                    0 => search_from(&catalog, &single, whole.response, source),
+                    _ => search(&catalog, &single, whole.response),
+                };
+                assert_eq!(designs, expected);
             }
         }
     }
@@ -238,4 +266,41 @@ fn what_is_out_of_range_is_refused_by_name_and_what_is_at_its_end_is_not() {
             other => panic!("{name} gave {other:?}"),
         }
     }
+}
+
+#[test]
+fn a_bad_source_is_refused_with_the_reason_for_a_stage_and_for_a_filter() {
+    let catalog = load(table("resistors-e24"), table("capacitors-e6"));
+    let ask = |response, source| {
+        let (single, whole) = (
+            request(1e3, 0.7071, 0.05, 10.0),
+            loose(response, Family::Bessel, 3),
+        );
+        [
+            stet::block_on(catalog.search_with_source(&single, response, source)).err(),
+            stet::block_on(catalog.search_filter_with_source(&whole, source)).err(),
+        ]
+    };
+
+    let out_of_range = "source_milliohms: must be from 0 to 1 MΩ";
+    let high_pass = "high-pass doesn't take a source resistance";
+    for (response, source, reason) in [
+        (LowPass, -1_000, out_of_range),
+        (LowPass, -1, out_of_range),
+        (LowPass, 1_000_000_001, out_of_range),
+        (LowPass, i64::MAX, out_of_range),
+        (HighPass, 1, high_pass),
+        (HighPass, 50_000, high_pass),
+    ] {
+        for outcome in ask(response, source) {
+            let Some(stet::Error::Call(error)) = outcome else {
+                panic!("{source} gave {outcome:?}");
+            };
+            assert_eq!(error.kind, stet::ErrorKind::InvalidArgument);
+            assert!(error.to_string().contains(reason), "{error}");
+        }
+    }
+
+    assert!(matches!(ask(LowPass, 1_000_000_000), [None, None]));
+    assert!(matches!(ask(HighPass, 0), [None, None]));
 }
