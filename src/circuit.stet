@@ -98,6 +98,21 @@ pub proof fn cutoff_falls(smaller: Parts, larger: Parts, setup: Setup) {
   frequency_falls(time_constant(r1, r2, c1, c2), time_constant(larger_r1, larger_r2, c1, c2))
 }
 
+// A source does to the cutoff and Q just what a resistor that's larger by as much would.
+pub proof fn source_counts_as_resistance(parts: Parts, source: Source, larger: Value) {
+  require larger == parts.r1_milliohms + source
+
+  spec driven = Setup { response: :low_pass, source }
+  spec merged = Parts { ..parts, r1_milliohms: larger }
+
+  claim identical(parts.cutoff_hz(driven), merged.cutoff_hz(low_pass))
+  claim identical(parts.q(driven), merged.q(low_pass))
+  claim identical(
+    first_order_hz(parts.r1_milliohms, parts.c1_femtofarads, source),
+    first_order_hz(larger, parts.c1_femtofarads, 0),
+  )
+}
+
 // A high-pass stage's Q is √(R1 R2 C1 C2) / (R1 (C1 + C2) + (1 - gain) R2 C2). That's the low-pass
 // equation with R1 and C2 trading places, and likewise R2 and C1, so the one serves for both.
 //

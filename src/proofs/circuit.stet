@@ -2,6 +2,9 @@
 
 part of circuit
 
+// The largest resistor, with the largest source.
+const largest_r1 = 1e15 + 1e9
+
 proof fn product_grows(a: F64, larger_a: F64, b: F64, larger_b: F64) {
   require 1.0 <= a <= larger_a <= 1.01e30, 1.0 <= b <= larger_b <= 1.01e30
 
@@ -18,7 +21,7 @@ proof fn root_grows(x: F64, larger: F64) {
 }
 
 proof fn time_constant_grows(r1: F64, r2: F64, larger_r1: F64, larger_r2: F64, c1: F64, c2: F64) {
-  require 1.0 <= r1 <= larger_r1 <= 1e15, 1.0 <= r2 <= larger_r2 <= 1e15
+  require 1.0 <= r1 <= larger_r1 <= largest_r1, 1.0 <= r2 <= larger_r2 <= 1e15
   require 1.0 <= c1 <= 1e15, 1.0 <= c2 <= 1e15
 
   claim 1.0 <= time_constant(r1, r2, c1, c2) <= time_constant(larger_r1, larger_r2, c1, c2) <= 1e31
@@ -42,7 +45,7 @@ spec fn sensitivity_to_c1(figure: Sloped, c1: F64) -> F64 { c1 * figure.d[2] / f
 proof fn product_follows_c1(r1: F64, c1: F64, r1_c1: Sloped, other: Sloped) {
   spec product = r1_c1 * other
 
-  require 0.5 <= r1 <= 5e14, 0.5 <= c1 <= 5e14, r1_c1.v == r1 * c1, r1_c1.d[2] == r1
+  require 0.5 <= r1 <= largest_r1 / 2.0, 0.5 <= c1 <= 5e14, r1_c1.v == r1 * c1, r1_c1.d[2] == r1
   require 0.25 <= other.v <= 3e29, other.d[2] == 0.0
 
   claim 0.06 <= product.v <= 1e59, 0.1 <= product.d[2] <= 2e44
@@ -80,7 +83,7 @@ proof fn noise_is_removed(figure: F64) {
 
 // At unity gain, C1 counts only under Q's square root.
 proof fn c1_sensitivity_is_half(r1: F64, r2: F64, c1: F64, c2: F64) {
-  require 0.5 <= r1 <= 5e14, 0.5 <= r2 <= 5e14, 0.5 <= c1 <= 5e14, 0.5 <= c2 <= 5e14
+  require 0.5 <= r1 <= largest_r1 / 2.0, 0.5 <= r2 <= 5e14, 0.5 <= c1 <= 5e14, 0.5 <= c2 <= 5e14
 
   claim without_noise(sensitivity_to_c1(sloped_q(r1, r2, c1, c2), c1)) == 0.5
 

@@ -48,12 +48,18 @@ spec fn is_ruled_out(
     or (design.parts == tried and not (request.combined_error(tried, setup) <= bar))
 }
 
+proof fn sum_is_no_smaller(a: F64, b: F64) {
+  require not a.is_nan(), not b.is_nan()
+
+  claim a.abs() <= a.abs() + b.abs()
+}
+
 proof fn is_above_bar(design: Design, tried: Parts, request: Request, setup: Setup, bar: F64) {
   require meets(design, request, setup), is_ruled_out(design, tried, request, setup, bar)
 
   claim not (design.combined_error <= bar)
 
-  prove design.cutoff_error.abs() <= design.combined_error
+  sum_is_no_smaller(design.cutoff_error, design.q_error)
 
   if is_no_larger(design.parts, tried) { error_falls(design.parts, tried, request, setup) }
   if is_no_larger(tried, design.parts) { error_falls(tried, design.parts, request, setup) }
