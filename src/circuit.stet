@@ -208,6 +208,7 @@ fn rounding_scale(size: F64) -> F64 {
 
   var scale = 1e12
   for _ in 0..12 {
+    // A place is only dropped from more than 14 digits, so about 13 are always left.
     invariant if 100.0 < size <= 1e14 { 0.09 <= scale <= 1e12 and size * scale >= 9e12 }
 
     if size * scale > 1e14 { scale /= 10.0 } else { break }
