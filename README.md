@@ -2,7 +2,8 @@
 A library for Rust programs that finds resistors and capacitors that you can buy for a unity-gain
 Sallen-Key filter, low-pass or high-pass. It reads series tables from files, searches their
 combinations on all cores, and returns the best designs with their cutoff, Q and sensitivities. Ask
-it for one stage, or for a whole Butterworth, Bessel or Chebyshev filter.
+it for one stage, or for a whole Butterworth, Bessel or Chebyshev filter. For low-pass, it can
+allow for your source's resistance.
 
     in ── R1 ──┬── R2 ──┬── buffer ──┬── out      Low-pass
                │        C2           │            cutoff = 1 / (2π √(R1 R2 C1 C2))
@@ -157,6 +158,43 @@ fn main() -> Result<(), Box<dyn std::error::Error>> {
   0.001 dB. If nothing meets a stage, its list is empty and there are no figures.
 - It takes as long as its stages' searches, one after another, and is canceled in the same way.
 
+## Your source's resistance
+A low-pass request may give the resistance of what drives it. In the caller, put `--source OHMS`
+before the tables.
+
+```sh
+cargo run --quiet --manifest-path hosts/rust/Cargo.toml -- --source 600 \
+  tables/resistors-e96.txt tables/capacitors-e12.txt 1000 0.7071 0.01 10 0.5
+```
+```text
+    R1     R2     C1     C2  cutoff Hz       Q   error   S(R1)   S(R2)   S(C1)   S(C2) S(gain)
+   21k  11.5k    15n   6.8n     999.87  0.7072  0.026%  -0.148   0.153   0.500  -0.500   1.439
+  2.8k  19.1k    39n    10n    1000.07  0.7073  0.036%   0.287  -0.349   0.500  -0.500   0.589
+ 4.64k  9.76k    33n    15n    1000.29  0.7071  0.036%   0.133  -0.151   0.500  -0.500   0.769
+ 63.4k  38.3k   4.7n   2.2n     999.70  0.7074  0.069%  -0.124   0.126   0.500  -0.500   1.337
+  523k   976k   330p   150p    1000.67  0.7071  0.072%   0.151  -0.151   0.500  -0.500   0.768
+```
+
+The library takes it in whole milliohms, from 0 to 1 MΩ, with the same requests as above. At 0, the
+answers are those of the calls that take no source.
+
+```rust
+let designs = catalog.search_with_source(&request, Response::LowPass, 600_000).await?;
+let filter = catalog.search_filter_with_source(&filter_request, 600_000).await?;
+```
+
+- The source is in series with R1, or a first-order stage's R, so it adds to that resistor in the
+  equations. The listed values are still the ones to buy, and the spread limit applies to them.
+  S(R1) is Q's sensitivity to that resistor alone.
+- **R1 may be larger than R2,** since swapping them now makes a different filter. Such a design is
+  usually more sensitive to the gain, which `max_gain_sensitivity` limits. Trying both orders makes
+  a search take about twice as long, and sometimes four times.
+- In a whole filter, it drives only the first stage, since the others follow a buffer. The targets,
+  the least spreads and the ideal filter don't change. Gains are measured from the source's
+  open-circuit voltage.
+- High-pass doesn't take a source for now. One above 0 is rejected as `InvalidArgument`, as is any
+  that's out of range.
+
 ## Tables
 A table is a text file that lists **every value, in every decade,** in ohms or farads. So it can be a
 standard series, or just what you have in stock. tables/ has E24 and E96 resistors, and E6 and E12
@@ -169,7 +207,7 @@ capacitors.
 ```
 
 ## What's proved
-The claims are on `Catalog.load` and the three searches, in sallenkey.stet. They're about calls that
+The claims are on `Catalog.load` and the five searches, in sallenkey.stet. They're about calls that
 return, so none says how long one takes.
 
 **Loading,** for any files:
@@ -181,19 +219,21 @@ return, so none says how long one takes.
 
 This proof stops at the single word. That `4.7k` is read as 4,700 ohms is only tested.
 
-**Searching for a stage,** low-pass or high-pass, for every catalog and request. A search fails only
-when its check for a cancel says to stop. Otherwise:
-- Each part is one of the catalog's values for its kind. For low-pass R1 is never larger than R2,
-  and for high-pass C2 is never larger than C1.
-- The ratio of the resistors, and that of the capacitors, is within the spread limit.
+**Searching for a stage,** low-pass or high-pass, for every catalog, request and source that's
+accepted. A search fails only when its check for a cancel says to stop. Otherwise:
+- Each part is one of the catalog's values for its kind. For low-pass with no source, or one of 0,
+  R1 is never larger than R2. For high-pass, C2 is never larger than C1.
+- The ratio of the listed resistors, and that of the capacitors, is within the spread limit.
 - Each reported sensitivity is within its limit, and both errors are within the tolerance.
 - The designs are sorted by combined error, and ties by R1, R2, C1 and then C2. No choice of parts
   is listed twice, and there are at most `max_results`.
 - **No design that meets those conditions is left out,** unless the list is full and all of it comes
   earlier in that order. So the list is empty only if there's no such design. This covers the values
   that the search skips, and its early answer for a sensitivity limit below 0.5.
-- The reported figures are what src/circuit.stet computes for those parts, and the errors follow
-  from the figures and the targets.
+- The reported figures are what src/circuit.stet computes for those parts and your source, and the
+  errors follow from the figures and the targets.
+- A source gives just the cutoff and Q that an R1 that's larger by as much would, and likewise a
+  first-order stage's frequency. This one is claimed in src/circuit.stet, for sums of up to 1 TΩ.
 
 This proof stops at the equations, and takes their figures as the circuit's. The comparisons are of
 64-bit floats, with the sensitivities and Q's error rounded to 12 decimal places, or fewer above
@@ -203,6 +243,7 @@ most one part in 1e13.
 **Searching for a whole filter,** which also fails only when its check for a cancel says to stop:
 - There's a stage for each section from src/family.stet, in order, with that section's targets.
 - Each second-order stage's list keeps all of the rules above, for its targets and your limits.
+- The first stage's list is for your source, and each later one's is for a perfect source.
 - A first-order stage's pairs are the catalog's values, within the tolerance, and at most
   `max_results`. They're sorted by the error's magnitude, and ties by R and then C. None is listed
   twice, and none is left out unless the list is full of earlier ones.
@@ -217,11 +258,12 @@ It's also proved that no index or sum in the library's own code can panic. That 
 are finite and above 0 is checked on every call.
 
 ## What's only tested
-- That the equations are the circuit's. They're compared with its node equations, and with the
-  textbook's sensitivities. The Rust tests also try every combination, with formulas of their own.
+- That the equations are the circuit's, with or without a source. They're compared with its node
+  equations, and with the textbook's sensitivities. The Rust tests also try every combination, with
+  formulas of their own.
 - That the rounding lets through a figure that's exactly at its limit.
-- That no circuit is lost by listing just one order of the resistors, or for high-pass of the
-  capacitors.
+- That no circuit is lost by listing just one order of the resistors when the source is perfect, or
+  for high-pass of the capacitors.
 - That the targets make the named filter, with Q rising. Every order is compared with its family's
   defining polynomial.
 - A whole filter's gains, half-power frequency and deviation, and the scaling and mirroring of its
@@ -237,4 +279,5 @@ are finite and above 0 is checked on every call.
   the Rust caller. test/hosts.sh runs the Rust tests.
 
 A request's numbers are checked at run time, and one that's out of range or NaN is rejected as
-`InvalidArgument`, with a message that names it.
+`InvalidArgument`, with a message that names it. That a high-pass has no source is checked on every
+call too.

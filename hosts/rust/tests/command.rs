@@ -146,6 +146,17 @@ fn it_allows_for_a_source() {
     assert!(lines.contains(&"Gain at 2000 Hz: -12.011 dB (ideal -12.000)".to_string()));
 }
 
+#[test]
+fn it_prints_designs_for_a_source_as_the_readme_shows() {
+    let output =
+        find_values("--source 600 resistors-e96.txt capacitors-e12.txt 1000 0.7071 0.01 10 0.5");
+    assert!(output.status.success());
+
+    let printed = String::from_utf8(output.stdout).unwrap();
+    let readme = include_str!("../../../README.md");
+    assert!(readme.contains(&format!("```text\n{printed}```")));
+}
+
 /// Returns the arguments for a request from the coarsest tables.
 fn coarse(options: &str, shape: &str) -> String {
     format!("{options}resistors-e24.txt capacitors-e6.txt 1000 {shape} 0.05 10 0.5")
