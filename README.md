@@ -208,54 +208,53 @@ capacitors.
 
 ## What's proved
 The claims are on `Catalog.load` and the five searches, in sallenkey.stet. They're about calls that
-return, so none says how long one takes.
+return, so none says how long one takes. They cover the library, and not what the caller prints.
 
 **Loading,** for any files:
 - A catalog's resistors are just the values that its resistor files listed when they were read, with
   none added or left out, and likewise its capacitors. Nothing in a comment counts.
-- A load never succeeds if a file lists nothing, or has a word that isn't a value. It fails only for
-  those reasons, or if a read fails, or if a kind of component has no file.
+- A load always fails if a file lists nothing, or has a word that isn't a value. Otherwise it fails
+  only if a file can't be read, or if you name no file for the resistors or for the capacitors.
 - Loading writes no file.
 
-This proof stops at the single word. That `4.7k` is read as 4,700 ohms is only tested.
+Reading each word is only tested: that `4.7k` is 4,700 ohms, and that `4k7` isn't a value.
 
 **Searching for a stage,** low-pass or high-pass, for every catalog, request and source that's
-accepted. A search fails only when its check for a cancel says to stop. Otherwise:
+accepted:
 - Each part is one of the catalog's values for its kind. For low-pass with no source, or one of 0,
   R1 is never larger than R2. For high-pass, C2 is never larger than C1.
 - The ratio of the listed resistors, and that of the capacitors, is within the spread limit.
 - Each reported sensitivity is within its limit, and both errors are within the tolerance.
-- The designs are sorted by combined error, and ties by R1, R2, C1 and then C2. No choice of parts
+- **No design that meets those conditions is left out,** unless the list already has `max_results`
+  designs that all rank ahead of it. So the list is empty only if there's no such design.
+- The designs are ranked by combined error, and ties by R1, R2, C1 and then C2. No choice of parts
   is listed twice, and there are at most `max_results`.
-- **No design that meets those conditions is left out,** unless the list is full and all of it comes
-  earlier in that order. So the list is empty only if there's no such design. This covers the values
-  that the search skips, and its early answer for a sensitivity limit below 0.5.
-- The reported figures are what src/circuit.stet computes for those parts and your source, and the
-  errors follow from the figures and the targets.
-- A source gives just the cutoff and Q that an R1 that's larger by as much would, and likewise a
-  first-order stage's frequency. This one is claimed in src/circuit.stet, for sums of up to 1 TΩ.
+- Each design's cutoff, Q and sensitivities are computed from its own parts and your source, and its
+  errors from those figures and your targets.
+- A source changes the cutoff and Q exactly as adding its resistance to R1 would, and likewise for a
+  first-order stage's R. This is claimed in src/circuit.stet, for sums of up to 1 TΩ.
 
-This proof stops at the equations, and takes their figures as the circuit's. The comparisons are of
-64-bit floats, with the sensitivities and Q's error rounded to 12 decimal places, or fewer above
-100. That rounding is proved to move a figure of up to 100 by at most 1e-12, and a larger one by at
-most one part in 1e13.
+Figures are compared with their limits as 64-bit floats. The sensitivities and Q's error are rounded
+first, which is proved to move a figure of up to 100 by at most 1e-12, and a larger one by at most
+one part in 1e13.
 
-**Searching for a whole filter,** which also fails only when its check for a cancel says to stop:
-- There's a stage for each section from src/family.stet, in order, with that section's targets.
+**Searching for a whole filter:**
+- Every stage that's computed for your family, order and cutoff is listed, in turn, with its targets.
 - Each second-order stage's list keeps all of the rules above, for its targets and your limits.
 - The first stage's list is for your source, and each later one's is for a perfect source.
-- A first-order stage's pairs are the catalog's values, within the tolerance, and at most
-  `max_results`. They're sorted by the error's magnitude, and ties by R and then C. None is listed
-  twice, and none is left out unless the list is full of earlier ones.
-- There are figures just when every stage's list has something in it. They're what src/cascade.stet
-  computes from the frequency and Q of each stage's first design, with a gain for each of your
-  frequencies, in your order.
+- A first-order stage lists at most `max_results` pairs, each from the catalog and within the
+  tolerance. They're ranked by the error's magnitude, and ties by R and then C. None is listed
+  twice, and none is left out unless the list is full of pairs that rank ahead of it.
+- You get the whole filter's figures whenever every stage has a design, and never otherwise. They're
+  computed from each stage's first design, with a gain for each of your frequencies, in your order.
 
-This proof stops at the mathematics. That the targets make the filter that you named, and that the
-figures are accurate, is only tested.
+**The formulas themselves are only tested.** The proofs of both kinds of search take them as right:
+those for a stage's cutoff, Q and sensitivities, for a filter's targets, and for its gains,
+half-power frequency and deviation.
 
-It's also proved that no index or sum in the library's own code can panic. That a stage's targets
-are finite and above 0 is checked on every call.
+Once a request is accepted, a search fails only if its check for a cancel tells it to stop. No index
+or sum in the library's own code can panic. That a stage's targets are finite and above 0 isn't
+proved, but is checked on every call.
 
 ## What's only tested
 - That the equations are the circuit's, with or without a source. They're compared with its node
