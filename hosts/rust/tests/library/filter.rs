@@ -204,8 +204,12 @@ fn threads_that_share_a_catalog_get_the_filters_that_each_would_alone() {
 
 #[test]
 fn a_search_for_a_filter_yields_and_can_be_dropped() {
-    let catalog = widest_catalog("dropped-filter");
-    for order in [1, 10] {
+    // A search only yields once it has run for a millisecond. A first-order stage can get through
+    // the widest real tables in less, so it's given about 100 times as many pairs.
+    for (order, catalog) in [
+        (1, wide_catalog("dropped-pairs", 1_000, 1_000)),
+        (10, widest_catalog("dropped-filter")),
+    ] {
         let request = FilterRequest {
             tolerance: 0.01,
             ..loose(HighPass, chebyshev(3.0), order)
