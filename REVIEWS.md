@@ -54,3 +54,53 @@ Each of these follows README.md or NOTES.md, but could hurt a user.
   at a time. They were in line with README.md's.
 - Odd numbers and misplaced options in the caller.
 - Each thing that README.md calls proved, against its claims. None says more than is proved.
+
+## 2027-01-07, second review, at 485cd5e
+This one looked where the first didn't. I found no wrong answer from the library, and one more small
+bug in the Rust caller. The program hasn't changed, so the first review's findings are still open.
+
+### Bugs
+1. **The caller panics if its output can't be written, as on a full disk.** This one is rare, and
+   the failure isn't hidden.
+   - Input: `find-values tables/resistors-e96.txt tables/capacitors-e12.txt 1000 0.7071 0.01 10 0.5
+     >/dev/full`.
+   - Right answer: a one-line message and exit code 1, as for its other failures. It's a file that
+     can't be saved, and not a pipe that its reader has closed.
+   - What it did: it panicked with `failed printing to stdout: No space left on device`, and exited
+     with 101.
+
+### For the owner to decide
+Each of these follows README.md or NOTES.md, but could hurt a user.
+- **A very fine table makes an ordinary request slow, and slow to cancel.** Take a decade box's
+  100,000 values, from `seq 10 10 1000000`, with E12 and `1000 5 0.01 150 0.5`. That took 97 s, where
+  a tolerance of 0.001 gave the same five designs in 10 s. One poll took 12 s, or 20 s for high-pass,
+  and a search can't be dropped during a poll. With 10,000 values it took 1 s. No standard series is
+  so fine, but nothing limits a table's size.
+- **A table that's cut short can gain a part.** `head -c -6 tables/resistors-e96.txt` ends in `976`
+  where it had `976k`, and loads with no warning. With E12 and `1631 butterworth:1 0.01 10 0.5`, the
+  first pair is then 976 Ω with 100n, though the whole table has nothing below 1k.
+- **`4E7` loads as 40 MΩ.** Some parts lists write 4.7 Ω that way. `4k7` is refused, but this form
+  reads as an exponent, so a design may use a resistor that the user doesn't have.
+
+### What I tried
+- The ticket's rule that nothing changes without a source, against a build of 0042184. 600 random
+  command lines printed the same bytes from that build, today's and today's release. Their times were
+  within 10%, on the large tables too. That commit's caller and Rust tests pass with today's crate,
+  and README.md's two Rust programs run.
+- The order of ties, in whole numbers, in 23,850 searches on the supplied tables and wider ones.
+  About 2,000 lists had a tie that wasn't just a change of impedance, and all were in the stated order.
+- 905 designs, each asked for again by its own cutoff, Q and gain sensitivity, with a tolerance of 0.
+  Each came back.
+- Half power for 325 Chebyshev filters with 2 to 3 dB of ripple, against the roots of their parts'
+  polynomials. 92 crossed it more than once. I also tuned a source until one milliohm decided whether
+  a peak reached half power. All agreed to 1e-12.
+- Every word of up to five characters from `04.eE-+kn_`, as a resistor and as a capacitor, against
+  exact fractions. None was misread, or wrongly refused.
+- Paths through links and `..`, broken and looping links, odd and overlong names, a change of folder
+  and 5,000 tables in one load. Also 1,000 loads while the file was being replaced by renaming, each
+  of which gave one whole version.
+- A search that was polled with changing wakers, paused for 12 s, outlived its first thread, followed
+  a fork, or ran on a 32 KB stack or on 1 to 64 threads. Also 5,000 searches pending at once, and
+  refused or out-of-memory calls in the middle of another. No answer changed, and the catalog stayed
+  usable.
+- A million gain frequencies (0.2 s), and a list of two million designs (3.5 s).
