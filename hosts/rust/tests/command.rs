@@ -2,12 +2,22 @@
 
 use std::process::{Command, Output};
 
+/// Returns a command that runs the caller beside the supplied tables.
+fn caller() -> Command {
+    let mut command = Command::new(env!("CARGO_BIN_EXE_find-values"));
+    command.current_dir(concat!(env!("CARGO_MANIFEST_DIR"), "/../../tables"));
+    command
+}
+
 fn find_values(args: &str) -> Output {
-    Command::new(env!("CARGO_BIN_EXE_find-values"))
-        .current_dir(concat!(env!("CARGO_MANIFEST_DIR"), "/../../tables"))
-        .args(args.split(' '))
-        .output()
-        .unwrap()
+    caller().args(args.split(' ')).output().unwrap()
+}
+
+/// Writes a table, and returns its path. Each test uses its own names, since they run together.
+fn write_table(name: &str, text: &str) -> String {
+    let path = format!("{}/{name}", env!("CARGO_TARGET_TMPDIR"));
+    std::fs::write(&path, text).unwrap();
+    path
 }
 
 #[test]
@@ -49,9 +59,13 @@ fn it_names_a_table_that_it_cannot_use() {
     }
 }
 
-/// Returns the lines that a successful run prints, with single spaces between their words.
 fn lines_of(args: &str) -> Vec<String> {
-    let output = find_values(args);
+    lines_from(caller().args(args.split(' ')))
+}
+
+/// Returns the lines that a successful run prints, with single spaces between their words.
+fn lines_from(command: &mut Command) -> Vec<String> {
+    let output = command.output().unwrap();
     assert!(output.status.success(), "{output:?}");
 
     let printed = String::from_utf8(output.stdout).unwrap();
@@ -237,5 +251,39 @@ fn it_says_what_is_wrong_with_a_source() {
             let said = String::from_utf8(output.stderr).unwrap();
             assert!(said.contains(message), "{option}: {said}");
         }
+    }
+}
+
+#[test]
+fn it_shows_a_cutoff_of_a_few_millihertz() {
+    let tables = [
+        write_table("slow-r.txt", "6.8M 10M"),
+        write_table("slow-c.txt", "3.3u 6.8u"),
+    ];
+    for (shape, headings) in [("0.7071", 1), ("butterworth:2", 2)] {
+        let request = ["0.004", shape, "0.02", "10", "0.5"];
+        let lines = lines_from(caller().args(&tables).args(request));
+        let rows = lines[headings..].split(String::is_empty).next().unwrap();
+        assert_eq!(rows.len(), 1);
+        assert!(
+            rows[0].starts_with("6.8M 10M 6.8u 3.3u 0.0040743 0.7046 "),
+            "{rows:?}"
+        );
+    }
+}
+
+#[test]
+fn it_shows_a_low_cutoff_and_a_low_q_from_the_supplied_tables() {
+    for (request, row) in [
+        ("0.345 0.7071 0.01 10", "523k 866k 1u 470n 0.34495 0.7067 "),
+        (
+            "1000 0.00134 0.01 inf",
+            "2.15k 210k 100p 560n 1000.92 0.001338 ",
+        ),
+    ] {
+        let lines = lines_of(&format!(
+            "resistors-e96.txt capacitors-e12.txt {request} 0.5"
+        ));
+        assert!(lines[1].starts_with(row), "{}", lines[1]);
     }
 }
