@@ -1,6 +1,7 @@
 //! Runs the caller as its user would.
 
 use std::process::{Command, Output};
+use stet_sallenkey::{stet, Catalog, Design, Family, FilterRequest, Request, Response, Stage};
 
 /// Returns a command that runs the caller beside the supplied tables.
 fn caller() -> Command {
@@ -285,5 +286,89 @@ fn it_shows_a_low_cutoff_and_a_low_q_from_the_supplied_tables() {
             "resistors-e96.txt capacitors-e12.txt {request} 0.5"
         ));
         assert!(lines[1].starts_with(row), "{}", lines[1]);
+    }
+}
+
+/// Checks that a word is this figure, correctly rounded to at least so many significant digits.
+fn assert_shows(word: &str, figure: f64, least_digits: usize) {
+    let digits = word.replace('.', "").trim_start_matches('0').len();
+    assert!(digits >= least_digits, "{figure} is shown as {word}");
+
+    let places = word.split_once('.').map_or(0, |(_, after)| after.len());
+    assert_eq!(word, format!("{figure:.places$}"));
+}
+
+/// Checks the rows that follow a list's heading against the library's designs.
+fn assert_shows_designs(rows: &[String], designs: &[Design]) {
+    assert!(!designs.is_empty() && rows.len() >= designs.len());
+    for (row, design) in rows.iter().zip(designs) {
+        let words: Vec<_> = row.split(' ').collect();
+        assert_shows(words[4], design.cutoff_hz, 5);
+        assert_shows(words[5], design.q, 4);
+        if design.cutoff_hz >= 100.0 {
+            assert_eq!(words[4], format!("{:.2}", design.cutoff_hz));
+        }
+        if design.q >= 0.1 {
+            assert_eq!(words[5], format!("{:.4}", design.q));
+        }
+    }
+}
+
+#[test]
+fn every_cutoff_and_q_that_it_prints_is_the_designs_own() {
+    // Values are drawn evenly over all 15 decades that a table allows.
+    let mut state = 1_u64;
+    let mut draw = || {
+        state = state.wrapping_mul(6364136223846793005).wrapping_add(1);
+        10_f64.powf(15.0 * state as f64 / u64::MAX as f64).round()
+    };
+
+    let extremes = [[1.0; 4], [1e15; 4], [1.0, 1e15, 1.0, 1e15]];
+    let drawn = (0..100).map(|_| [draw(), draw(), draw(), draw()]);
+    for [r1, r2, c1, c2] in drawn.chain(extremes) {
+        let tables = [
+            write_table("drawn-r.txt", &format!("{r1}m {r2}m")),
+            write_table("drawn-c.txt", &format!("{c1}e-15 {c2}e-15")),
+        ];
+        let catalog = stet::block_on(Catalog::load(&tables[..1], &tables[1..])).unwrap();
+        for (option, response) in [
+            (None, Response::LowPass),
+            (Some("--high-pass"), Response::HighPass),
+        ] {
+            // Every choice of parts meets these limits.
+            let (tolerance, spread) = (1e300, f64::INFINITY);
+            let printed = |shape| {
+                let request = ["1", shape, "1e300", "inf", "0.5"];
+                lines_from(caller().args(option).args(&tables).args(request))
+            };
+
+            let single = Request {
+                max_results: 5,
+                ..Request::with_defaults(1.0, 0.01, tolerance, spread, 0.5)
+            };
+            let designs = stet::block_on(catalog.search_with_source(&single, response, 0));
+            assert_shows_designs(&printed("0.01")[1..], &designs.unwrap());
+
+            let family = Family::Bessel;
+            let whole = FilterRequest {
+                max_results: 5,
+                ..FilterRequest::with_defaults(response, family, 3, 1.0, tolerance, spread, 0.5)
+            };
+            let filter = stet::block_on(catalog.search_filter(&whole)).unwrap();
+            let lines = printed("bessel:3");
+            for (stage, block) in filter.stages.iter().zip(lines.split(String::is_empty)) {
+                match stage {
+                    Stage::FirstOrder { pairs, .. } => {
+                        for (at, pair) in pairs.iter().enumerate() {
+                            let word = block[2 + at].split(' ').nth(2).unwrap();
+                            assert_shows(word, pair.frequency_hz, 5);
+                        }
+                    }
+                    Stage::SecondOrder { designs, .. } => {
+                        assert_shows_designs(&block[2..], designs)
+                    }
+                }
+            }
+        }
     }
 }
