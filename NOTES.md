@@ -24,7 +24,9 @@ Rules 1 to 7 are about every second-order stage, low-pass or high-pass, alone or
 12. With a source, the cutoff, Q and whole-filter figures that I'm shown are those that I'd get from
     that source. A high-pass request with one above 0 is refused, and never answered without it.
 13. With no source, or one of 0, I get the answers for a perfect source, as quickly. Programs and
-    command lines that give none work unchanged.
+    command lines that give none work unchanged, except as rule 14 requires.
+14. Every cutoff and Q that the caller prints for a design is the design's own, to at least five
+    significant digits for the cutoff and four for Q.
 
 ## Other rules
 - A figure that's exactly at its limit is allowed. The limits on spread and sensitivity may be
@@ -56,5 +58,7 @@ Rules 1 to 7 are about every second-order stage, low-pass or high-pass, alone or
   refused and never rounded, and so are commas, unit letters and the form 4k7.
 - The caller's source is a plain number of ohms, such as 600, 0.05 or 1e6, with no prefix. One that
   isn't a whole number of milliohms is refused and never rounded.
+- The caller shows a design's cutoff to two decimal places and its Q to four, and only adds more
+  where rule 14 needs them: below 100 Hz, or a Q of 0.1.
 - A table's line ends at LF, at CR LF or at a CR alone. Nothing else ends a comment, not even a form
   feed or one of Unicode's line separators.

@@ -215,13 +215,13 @@ fn print_designs(designs: &[Design]) {
 fn print_row(design: &Design) {
     let (parts, s) = (&design.parts, &design.sensitivities);
     println!(
-        "{:>6} {:>6} {:>6} {:>6} {:>10.2} {:>7.4} {:>6.3}% {:>7.3} {:>7.3} {:>7.3} {:>7.3} {:>7.3}",
+        "{:>6} {:>6} {:>6} {:>6} {:>10} {:>7} {:>6.3}% {:>7.3} {:>7.3} {:>7.3} {:>7.3} {:>7.3}",
         ohms(parts.r1_milliohms),
         ohms(parts.r2_milliohms),
         farads(parts.c1_femtofarads),
         farads(parts.c2_femtofarads),
-        design.cutoff_hz,
-        design.q,
+        with_digits(design.cutoff_hz, 5, 2),
+        with_digits(design.q, 4, 4),
         design.combined_error * 100.0,
         s.r1,
         s.r2,
@@ -233,8 +233,14 @@ fn print_row(design: &Design) {
 
 /// Writes a frequency to at least seven digits, which is one part in a million.
 fn hertz(frequency: f64) -> String {
-    let places = (6.0 - frequency.log10().floor()).max(0.0) as usize;
-    format!("{frequency:.places$}")
+    with_digits(frequency, 7, 0)
+}
+
+/// Writes a figure above 0 to at least so many significant digits, and so many decimal places.
+fn with_digits(figure: f64, digits: i32, least_places: i32) -> String {
+    let whole_digits = figure.log10().floor() as i32 + 1;
+    let places = (digits - whole_digits).max(least_places) as usize;
+    format!("{figure:.places$}")
 }
 
 fn ohms(milliohms: i64) -> String {
