@@ -41,6 +41,23 @@ test "tables that are passed the wrong way round are refused" {
   )
 }
 
+test "a resistor such as 4E7, which may mean 4.7 ohms, is refused with its file and line" {
+  word = each("4E7", "1E3")
+  Disk.write_file("parts-list.txt", "10k\n{word}\n")
+  expect Catalog.load(["parts-list.txt"], ["c.txt"]) fails :malformed(
+    "parts-list.txt",
+    :bad_value(2, word, :resistor),
+  )
+}
+
+test "other exponents are read, and so is a capacitor's capital E" {
+  Disk.write_file("e-r.txt", "4e7 4.7E3 1.00E+03 1E+4 47E-1 # 4E7")
+  Disk.write_file("e-c.txt", "1E-9 1E0")
+  catalog = Catalog.load(["e-r.txt"], ["e-c.txt"])
+  expect catalog.resistors_milliohms() == [4_700, 1_000_000, 4_700_000, 10_000_000, 40_000_000_000]
+  expect catalog.capacitors_femtofarads() == [1_000_000, 1_000_000_000_000_000]
+}
+
 test "a failing disk never gives part of a catalog" {
   simulate(() => {
     catalog = Catalog.load(["r.txt", "more-r.txt"], ["c.txt"]) catch e {
