@@ -100,6 +100,38 @@ test "a word is read exactly or refused, with any prefix" (digits: Digits, expon
     == plain_value(digits, exponent + power + places)
 }
 
+type Fraction = Int where 0 <= it <= 12
+type Width = Int where 1 <= it <= 25
+
+// Parts lists put a letter in place of the decimal point, as in 4k7, 4R7 and 0E22. No such word
+// loads, so none can load as another resistor. Only a small e always means an exponent.
+test "no letter between a resistor's digits is guessed at" (
+  whole: Digits,
+  fraction: Fraction,
+  width: Width,
+) {
+  letter =
+    each("ABCDEFGHIJKLMNOPQRSTUVWXYZabcdfghijklmnopqrstuvwxyz\u{b5}\u{3bc}\u{3a9}".char_list())
+  word = "{whole.zero_pad(width)}{letter}{fraction.zero_pad(width)}"
+  expect parse(word, :resistor) fails :bad_value(1, word, :resistor)
+}
+
+test "a capital E is an exponent in any other word" (digits: Digits, exponent: Fraction) {
+  (word, power) = each(
+    ("{digits}.E{exponent}", Int(exponent)),
+    ("{digits}.0E{exponent}", Int(exponent)),
+    ("+{digits}E{exponent}", Int(exponent)),
+    ("{digits}E+{exponent}", Int(exponent)),
+    ("{digits}E-{exponent}", -exponent),
+    ("{digits}E{exponent}k", exponent + 3),
+    ("{digits}E{exponent}p", exponent - 12),
+  )
+
+  expect parse_value(word, :resistor) == plain_value(digits, power + 3)
+  expect parse_value(word, :capacitor) == plain_value(digits, power + 15)
+  expect parse_value("{digits}E{exponent}", :capacitor) == plain_value(digits, exponent + 15)
+}
+
 test "digits and exponents that are too large for an Int don't wrap into range" {
   word = each(
     "18446744073709551617",
