@@ -24,9 +24,10 @@ Rules 1 to 7 are about every second-order stage, low-pass or high-pass, alone or
 12. With a source, the cutoff, Q and whole-filter figures that I'm shown are those that I'd get from
     that source. A high-pass request with one above 0 is refused, and never answered without it.
 13. With no source, or one of 0, I get the answers for a perfect source, as quickly. Programs and
-    command lines that give none work unchanged, except as rule 14 requires.
+    command lines that give none work unchanged, except as rules 14 and 15 require.
 14. Every cutoff and Q that the caller prints for a design is the design's own, to at least five
     significant digits for the cutoff and four for Q.
+15. A resistor's word that's just digits, a capital E and digits, such as 4E7 or 1E3, is a bad value.
 
 ## Other rules
 - A figure that's exactly at its limit is allowed. The limits on spread and sensitivity may be

@@ -208,6 +208,12 @@ capacitors.
 1M
 ```
 
+- A resistor that's just digits, a capital E and digits is refused, as `4k7` is, since some parts
+  lists write 4.7 Ω as `4E7`. That includes `1E3`. Any other exponent is read as one, so **`4e7` is
+  still 40 MΩ.** Capacitor tables have no such rule.
+- **Every number outside a comment is a part,** even a stock count or a word that was cut short.
+  `10k 25` lists a 25 Ω resistor too, and a file that ends partway through `976k` may list 976 Ω.
+
 ## What's proved
 The claims are on `Catalog.load` and the five searches, in sallenkey.stet. They're about calls that
 return, so none says how long one takes. They cover the library, and not what the caller prints.
@@ -219,7 +225,8 @@ return, so none says how long one takes. They cover the library, and not what th
   only if a file can't be read, or if you name no file for the resistors or for the capacitors.
 - Loading writes no file.
 
-Reading each word is only tested: that `4.7k` is 4,700 ohms, and that `4k7` isn't a value.
+Reading each word is only tested: that `4.7k` is 4,700 ohms, and that `4k7` and `4E7` aren't
+resistors.
 
 **Searching for a stage,** low-pass or high-pass, for every catalog, request and source that's
 accepted:

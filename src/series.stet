@@ -62,8 +62,21 @@ fn split_prefix(word: Str) -> (Str, Int) {
   (word, 0)
 }
 
+// Whether a word is just digits, a capital E and digits. Some parts lists write 4.7 ohms as 4E7,
+// and nothing in the word says whether it's that or 40 MΩ.
+fn may_use_e_as_point(word: Str) -> Bool {
+  (before, after) = word.cut('E')
+  is_digits(before) and after is some(rest) and is_digits(rest)
+}
+
+fn is_digits(text: Str) -> Bool {
+  not text.is_empty() and text.bytes.all(byte => byte.is_digit())
+}
+
 // A value is never rounded, since the result would be a part that the table doesn't list.
 fn parse_value(word: Str, component: Component) -> Value? {
+  if component is :resistor and may_use_e_as_point(word) { return none }
+
   (number, power) = split_prefix(word)
   written = try decimal.split(number)
   if written.is_negative { return none }
