@@ -7,8 +7,8 @@ use std::sync::{Arc, Mutex};
 use std::task::Poll;
 use std::time::{Duration, Instant};
 use std::{fs, thread};
-use stet_sallenkey::Response::{HighPass, LowPass};
-use stet_sallenkey::{stet, Catalog, Request};
+use stet_sallenkey::{stet, Catalog, Family, FilterRequest, Request, Response};
+use Response::{HighPass, LowPass};
 
 const E12: &str = include_str!("../../../tables/capacitors-e12.txt");
 
@@ -28,6 +28,18 @@ fn load(name: &str, resistors: &str, capacitors: &str) -> Arc<Catalog> {
 fn decade_box(name: &str) -> Arc<Catalog> {
     let resistors: String = (1..=100_000).map(|n| format!("{n}0\n")).collect();
     load(name, &resistors, E12)
+}
+
+/// Loads README.md's 1,344 resistors and 216 capacitors.
+fn widest_catalog(name: &str) -> Arc<Catalog> {
+    let series = |steps: i32, decades: std::ops::Range<i32>| -> String {
+        let digits = |step| 10f64.powf(step as f64 / steps as f64);
+        decades
+            .flat_map(|decade| (0..steps).map(move |step| (step, decade)))
+            .map(|(step, decade)| format!("{:.2}e{decade}\n", digits(step)))
+            .collect()
+    };
+    load(name, &series(192, 0..7), &series(24, -12..-3))
 }
 
 /// Polls a search for this long or until it ends, and drops it. Each poll, and the drop, has to
@@ -78,6 +90,74 @@ fn a_search_of_a_decade_box_can_be_dropped() {
             assert_can_be_dropped(&name, Duration::from_secs(3), move || async move {
                 let request = q_of_5(tolerance);
                 let search = catalog.search_with_source(&request, response, 0);
+                search.await.unwrap();
+            });
+        }
+    }
+}
+
+/// Returns each large catalog with each way to wire a stage, and each kind of tolerance.
+fn every_setting(name: &str) -> Vec<(String, Arc<Catalog>, Response, i64, f64)> {
+    let mut settings = Vec::new();
+    for (tables, catalog) in [("box", decade_box(name)), ("widest", widest_catalog(name))] {
+        for (response, source) in [(LowPass, 0), (LowPass, 600_000), (HighPass, 0)] {
+            for tolerance in [0.0, 0.05, 1e9] {
+                let name = format!("{tables}, {response:?} from {source} milliohms");
+                settings.push((name, catalog.clone(), response, source, tolerance));
+            }
+        }
+    }
+
+    settings
+}
+
+/// This is long enough for several polls.
+const A_WHILE: Duration = Duration::from_millis(150);
+
+#[test]
+fn so_can_any_search_for_a_stage() {
+    for (name, catalog, response, source, tolerance) in every_setting("stage") {
+        let ordinary = Request {
+            max_results: 100,
+            ..Request::with_defaults(1e5, 0.7071, tolerance, f64::INFINITY, 0.5)
+        };
+        // Whatever is within the tolerance is differentiated, and then refused.
+        let unmet = Request {
+            max_gain_sensitivity: Some(0.0),
+            max_results: 1,
+            ..ordinary.clone()
+        };
+        // Every error is -1, so whatever is within the tolerance is also ranked by its parts.
+        let all_tied = Request {
+            cutoff_hz: 1e300,
+            q: 1e300,
+            ..ordinary.clone()
+        };
+
+        for request in [ordinary, unmet, all_tied] {
+            let (name, catalog) = (format!("{name}, {request:?}"), catalog.clone());
+            assert_can_be_dropped(&name, A_WHILE, move || async move {
+                let search = catalog.search_with_source(&request, response, source);
+                search.await.unwrap();
+            });
+        }
+    }
+}
+
+#[test]
+fn so_can_any_search_for_a_whole_filter() {
+    for (name, catalog, response, source, tolerance) in every_setting("filter") {
+        // These begin with a first-order stage, and with a second-order one.
+        for order in [3, 10] {
+            let (family, spread) = (Family::Butterworth, f64::INFINITY);
+            let request = FilterRequest {
+                max_gain_sensitivity: Some(0.0),
+                max_results: 100,
+                ..FilterRequest::with_defaults(response, family, order, 1e5, tolerance, spread, 0.5)
+            };
+            let (name, catalog) = (format!("{name}, {request:?}"), catalog.clone());
+            assert_can_be_dropped(&name, A_WHILE, move || async move {
+                let search = catalog.search_filter_with_source(&request, source);
                 search.await.unwrap();
             });
         }
