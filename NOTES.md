@@ -28,6 +28,9 @@ Rules 1 to 7 are about every second-order stage, low-pass or high-pass, alone or
 14. Every cutoff and Q that the caller prints for a design is the design's own, to at least five
     significant digits for the cutoff and four for Q.
 15. A resistor's word that's just digits, a capital E and digits, such as 4E7 or 1E3, is a bad value.
+16. I can always cancel a search. On four cores no poll takes over a second, at any tolerance, for a
+    list of up to 100 designs, alone or in a whole filter. That goes for 100,000 resistors with the
+    supplied capacitors, and for 1,344 with 216. No table is refused for its size.
 
 ## Other rules
 - A figure that's exactly at its limit is allowed. The limits on spread and sensitivity may be

@@ -107,11 +107,14 @@ fn main() -> Result<(), Box<dyn std::error::Error>> {
   amplifier's gain.
 - Loading blocks the polling thread while it reads. A search yields as it goes, and dropping its
   future cancels it. Several threads may search one catalog at once.
+- On four cores, no poll of a search takes over a second, at any tolerance, for a list of up to 100
+  designs. That's tested on both of the large catalogs below, for one stage and for a whole filter.
 - With 1,344 resistors and 216 capacitors, a search at 1% takes 0.04 to 0.5 s on four cores. If its
   limits reject nearly everything, the time grows with the tolerance: 1.5 s at 5%, 17 s at 50%, and
-  a minute or more from 90%. Such a search can hold the polling thread for 2 s at a time. The
-  supplied tables take under 2 s in all. Those times are for low-pass, and high-pass can take about
-  half as long again.
+  a minute or more from 90%. The supplied tables take under 2 s in all. Those times are for
+  low-pass, and high-pass can take about half as long again.
+- **A fine table is slow.** With a decade box's 100,000 resistors and the supplied E12 capacitors, a
+  search for 1000 Hz and a Q of 5 takes about a minute at 1%, and longer at a wider tolerance.
 
 ## Whole filters
 ```rust
@@ -282,6 +285,7 @@ proved, but is checked on every call.
 - That the four files in tables/ hold the standard series. Each value is compared with E96's
   formula, or with a separate list of E24.
 - That a cancel stops a search, and that the one-line check for it doesn't stop any other.
+- How long a poll takes. slow/decade_box.sh also times each poll of the minute's search above.
 - That a search's memory goes by `max_results`, and not by the size of the tables.
 - Listing a catalog's values, searching from several threads, passing values to and from Rust, and
   the Rust caller. test/hosts.sh runs the Rust tests.

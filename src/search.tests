@@ -82,7 +82,12 @@ test "it finds just what trying every combination does" (seed: u64) {
 
   source = pick<Source>(edit rng, [1, 50_000, 500_000, 20_000_000, 1_000_000_000])
   setup = each(low_pass, high_pass, Setup { ..low_pass, source })
-  expect best_designs(rs, cs, request, setup) == plain_search(rs, cs, request, setup)
+  expected = plain_search(rs, cs, request, setup)
+  expect best_designs(rs, cs, request, setup) == expected
+
+  // With turns this short, each branch pauses often, or after every try.
+  tries_per_turn = pick(edit rng, [0, 10, 100])
+  expect best_designs(rs, cs, request, setup, tries_per_turn) == expected
 }
 
 type FewValues = List<Value> where it.size <= 5

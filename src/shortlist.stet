@@ -160,7 +160,8 @@ pub fn Shortlist.best_first(take self) -> List<Design> {
   @designs
 }
 
-fn Shortlist.trim(edit self) {
+// Sorts the designs, and drops those that there's no room for.
+pub fn Shortlist.trim(edit self) {
   claim every kept in @designs { is_among(kept, old @designs) }
   claim if has_no_repeats(old @designs) { has_no_repeats(@designs) and is_ranked(@designs) }
   claim every design: Design {

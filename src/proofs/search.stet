@@ -45,7 +45,8 @@ spec fn is_ruled_out(
   error = request.cutoff_error(tried, setup)
   (error > reach and is_no_larger(design.parts, tried))
     or (error < -reach and is_no_larger(tried, design.parts))
-    or (design.parts == tried and not (request.combined_error(tried, setup) <= bar))
+    or (design.parts == tried
+      and not (request.combined_error(tried, setup) <= error_limit(request, bar)))
 }
 
 proof fn sum_is_no_smaller(a: F64, b: F64) {
@@ -54,12 +55,22 @@ proof fn sum_is_no_smaller(a: F64, b: F64) {
   claim a.abs() <= a.abs() + b.abs()
 }
 
+proof fn sum_is_at_most_twice(a: F64, b: F64, limit: F64) {
+  require a.abs() <= limit, b.abs() <= limit, limit.is_finite()
+
+  claim a.abs() + b.abs() <= limit + limit
+
+  prove a.abs() + b.abs() <= a.abs() + limit
+  prove a.abs() + limit <= limit + limit
+}
+
 proof fn is_above_bar(design: Design, tried: Parts, request: Request, setup: Setup, bar: F64) {
   require meets(design, request, setup), is_ruled_out(design, tried, request, setup, bar)
 
   claim not (design.combined_error <= bar)
 
   sum_is_no_smaller(design.cutoff_error, design.q_error)
+  sum_is_at_most_twice(design.cutoff_error, design.q_error, request.tolerance)
 
   if is_no_larger(design.parts, tried) { error_falls(design.parts, tried, request, setup) }
   if is_no_larger(tried, design.parts) { error_falls(tried, design.parts, request, setup) }
@@ -116,13 +127,19 @@ pub spec fn is_before(value: Value, values: [Value], at: Int) -> Bool {
   at >= values.size or (at >= 0 and value < values[at])
 }
 
-spec fn is_merged(parts: Parts, capacitors: [Value], round: Int, at: Int) -> Bool {
+spec fn is_merged(
+  parts: Parts,
+  capacitors: [Value],
+  round: Int,
+  partners: [Value],
+  at: Int,
+) -> Bool {
   is_before(parts.c1_femtofarads, capacitors, round)
     or (is_before(parts.c1_femtofarads, capacitors, round + 1)
-      and is_before(parts.c2_femtofarads, capacitors, at))
+      and is_before(parts.c2_femtofarads, partners, at))
 }
 
-// The main list, after `round` values of C1, and then `at` values of C2.
+// The main list, after `round` values of C1, and then `at` of the next one's partners.
 spec fn has_merged(
   shortlist: Shortlist,
   resistors: [Value],
@@ -130,16 +147,17 @@ spec fn has_merged(
   request: Request,
   setup: Setup,
   round: Int,
+  partners: [Value],
   at: Int,
 ) -> Bool {
   shortlist.room == request.max_results
     and identical(shortlist.first_bar, F64.infinity())
     and all_qualify(shortlist.designs, resistors, capacitors, request, setup)
     and has_no_repeats(shortlist.designs)
-    and (every kept in shortlist.designs { is_merged(kept.parts, capacitors, round, at) })
+    and (every kept in shortlist.designs { is_merged(kept.parts, capacitors, round, partners, at) })
     and every design: Design {
       if qualifies(design, resistors, capacitors, request, setup)
-          and is_merged(design.parts, capacitors, round, at) {
+          and is_merged(design.parts, capacitors, round, partners, at) {
         shortlist.accounts_for(design)
       }
     }
@@ -177,4 +195,36 @@ spec fn has_tried(
           and is_before(design.parts.r2_milliohms, resistors, end)
       }
     }
+}
+
+// Whether a branch has tried all that its positions say.
+spec fn is_on_track(
+  branch: Branch,
+  resistors: [Value],
+  c1: Value,
+  request: Request,
+  setup: Setup,
+) -> Bool {
+  Branch { c2, shortlist, start, done_from, end } = branch
+  start <= resistors.size
+    and done_from <= resistors.size
+    and end <= resistors.size
+    and has_tried(shortlist, resistors, c1, c2, request, setup, start, done_from, end)
+}
+
+// Whether there's such a branch for each C2, and they all began with this bar.
+spec fn are_on_track(
+  branches: [Branch],
+  resistors: [Value],
+  c1: Value,
+  batch: [Value],
+  request: Request,
+  setup: Setup,
+  bar: F64,
+) -> Bool {
+  branches.size == batch.size and every at, branch in branches {
+    branch.c2 == batch[at]
+      and identical(branch.shortlist.first_bar, bar)
+      and is_on_track(branch, resistors, c1, request, setup)
+  }
 }

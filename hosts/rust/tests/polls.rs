@@ -7,7 +7,7 @@ use std::sync::{Arc, Mutex};
 use std::task::Poll;
 use std::time::{Duration, Instant};
 use std::{fs, thread};
-use stet_sallenkey::{stet, Catalog, Family, FilterRequest, Request, Response};
+use stet_sallenkey::{stet, Catalog, Family, FilterRequest, Parts, Request, Response};
 use Response::{HighPass, LowPass};
 
 const E12: &str = include_str!("../../../tables/capacitors-e12.txt");
@@ -94,6 +94,22 @@ fn a_search_of_a_decade_box_can_be_dropped() {
             });
         }
     }
+}
+
+#[test]
+#[ignore = "it takes a minute, so slow/decade_box.sh runs it"]
+fn left_to_finish_it_finds_the_best_design() {
+    let catalog = decade_box("finished");
+    assert_can_be_dropped("to its end", Duration::MAX, move || async move {
+        let designs = catalog.search(&q_of_5(0.01)).await.unwrap();
+        let expected = Parts {
+            r1_milliohms: 159_150_000,
+            r2_milliohms: 159_160_000,
+            c1_femtofarads: 10_000_000,
+            c2_femtofarads: 100_000,
+        };
+        assert_eq!(designs[0].parts, expected);
+    });
 }
 
 /// Returns each large catalog with each way to wire a stage, and each kind of tolerance.
