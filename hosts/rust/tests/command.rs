@@ -1,6 +1,8 @@
 //! Runs the caller as its user would.
 
-use std::process::{Command, Output};
+use std::fs::File;
+use std::io;
+use std::process::{Command, Output, Stdio};
 use stet_sallenkey::{stet, Catalog, Design, Family, FilterRequest, Request, Response, Stage};
 
 /// Returns a command that runs the caller beside the supplied tables.
@@ -370,5 +372,36 @@ fn every_cutoff_and_q_that_it_prints_is_the_designs_own() {
                 }
             }
         }
+    }
+}
+
+fn full_disk() -> Stdio {
+    File::create("/dev/full").unwrap().into()
+}
+
+fn closed_pipe() -> Stdio {
+    let (_, writer) = io::pipe().unwrap();
+    writer.into()
+}
+
+/// Checks that a run printed nothing and failed with a one-line message, which it returns.
+fn only_message(output: Output) -> String {
+    assert_eq!(output.status.code(), Some(1), "{output:?}");
+    assert!(output.stdout.is_empty(), "{output:?}");
+
+    let said = String::from_utf8(output.stderr).unwrap();
+    assert!(said.lines().count() == 1 && said.ends_with('\n'), "{said}");
+    said
+}
+
+#[test]
+fn a_full_disk_is_reported_and_a_closed_pipe_is_not() {
+    for shape in ["0.7071", "bessel:3"] {
+        let args = format!("resistors-e96.txt capacitors-e12.txt 1000 {shape} 0.01 10 0.5");
+        let run = |stdout: Stdio| caller().args(args.split(' ')).stdout(stdout).output();
+        assert!(only_message(run(full_disk()).unwrap()).contains("No space left"));
+
+        let output = run(closed_pipe()).unwrap();
+        assert_eq!((output.status.code(), output.stderr), (Some(0), vec![]));
     }
 }
