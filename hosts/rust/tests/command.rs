@@ -405,3 +405,82 @@ fn a_full_disk_is_reported_and_a_closed_pipe_is_not() {
         assert_eq!((output.status.code(), output.stderr), (Some(0), vec![]));
     }
 }
+
+/// Where a run's output, or its messages, may go.
+#[derive(Clone, Copy, Debug, PartialEq)]
+enum Sink {
+    Reader,
+    ClosedPipe,
+    FullDisk,
+    ReadOnlyFile,
+}
+
+impl Sink {
+    const ALL: [Sink; 4] = [
+        Sink::Reader,
+        Sink::ClosedPipe,
+        Sink::FullDisk,
+        Sink::ReadOnlyFile,
+    ];
+
+    fn open(self) -> Stdio {
+        match self {
+            Sink::Reader => Stdio::piped(),
+            Sink::ClosedPipe => closed_pipe(),
+            Sink::FullDisk => full_disk(),
+            Sink::ReadOnlyFile => File::open("/dev/null").unwrap().into(),
+        }
+    }
+}
+
+#[test]
+fn its_exit_code_is_right_wherever_its_output_and_its_messages_go() {
+    // These are each kind of answer, with one that overflows any buffer, and each kind of refusal.
+    let answered = [
+        coarse("", "0.7071"),
+        coarse("", "500"),
+        coarse("", "bessel:3"),
+        coarse("", "chebyshev:9:3"),
+        coarse(&"--at 2000 ".repeat(3_000), "bessel:3"),
+    ];
+    let refused = [
+        coarse("--help ", "x y"),
+        coarse("", "high"),
+        coarse("", "bessel:11"),
+        "gone.txt gone.txt 1000 0.7071 0.05 10 0.5".to_string(),
+    ];
+
+    for args in answered.iter().chain(&refused) {
+        let usual = find_values(args);
+        assert_eq!(usual.status.success(), answered.contains(args));
+
+        for (out, err) in Sink::ALL
+            .into_iter()
+            .flat_map(|out| Sink::ALL.map(|err| (out, err)))
+        {
+            let mut command = caller();
+            command
+                .args(args.split(' '))
+                .stdout(out.open())
+                .stderr(err.open());
+            let output = command.output().unwrap();
+            let case = format!("{args:.80} to {out:?} and {err:?}");
+
+            let is_lost = usual.status.success() && !matches!(out, Sink::Reader | Sink::ClosedPipe);
+            let code = if is_lost {
+                Some(1)
+            } else {
+                usual.status.code()
+            };
+            assert_eq!(output.status.code(), code, "{case}");
+            if out == Sink::Reader {
+                assert_eq!(output.stdout, usual.stdout, "{case}");
+            }
+            if err == Sink::Reader && is_lost {
+                only_message(output);
+            } else if err == Sink::Reader {
+                assert_eq!(output.stderr, usual.stderr, "{case}");
+            }
+        }
+    }
+}
