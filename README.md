@@ -34,7 +34,9 @@ cargo run --quiet --manifest-path hosts/rust/Cargo.toml -- \
   274k   750k   560p   220p    1000.25  0.7063  0.138%   0.232  -0.232   0.500  -0.500   0.681
 ```
 
-A design's cutoff is shown to at least five significant digits, and its Q to at least four.
+A design's cutoff is shown to at least five significant digits, and its Q to at least four. If the
+caller can't write its output, it says so and exits with 1. But if a pipe's reader has gone, it
+says nothing and exits with 0.
 
 Put `--high-pass` first for a high-pass. For a whole filter, write `butterworth:ORDER`,
 `bessel:ORDER` or `chebyshev:ORDER:RIPPLE_DB` in place of Q, and put `--at HZ` before the tables for

@@ -1,6 +1,7 @@
 //! Prints the best Sallen-Key designs for a cutoff and a Q, or for each stage of a whole filter.
 
-use std::{env, error::Error, process::ExitCode};
+use std::io::{self, ErrorKind, Write};
+use std::{env, error::Error, fs::File, os::fd::AsFd, process::ExitCode};
 use stet_sallenkey::{
     stet, Catalog, Design, Family, Filter, FilterRequest, Pair, Request, Response, Stage,
 };
@@ -16,16 +17,30 @@ const MAX_RESULTS: i64 = 5;
 
 fn main() -> ExitCode {
     let args: Vec<String> = env::args().skip(1).collect();
-    match stet::block_on(run(&args)) {
+    match stet::block_on(answer(&args)).and_then(|text| print(&text)) {
         Ok(()) => ExitCode::SUCCESS,
         Err(error) => {
-            eprintln!("{error}");
+            // If this can't be written, the exit code still tells of the failure.
+            let _ = writeln!(io::stderr(), "{error}");
             ExitCode::FAILURE
         }
     }
 }
 
-async fn run(mut args: &[String]) -> Result<(), Box<dyn Error>> {
+/// Writes all of the output. A pipe whose reader has gone isn't a failure.
+fn print(text: &[u8]) -> Result<(), Box<dyn Error>> {
+    // `println!` panics if it fails, and `Stdout` ignores a file that isn't open for writing.
+    let stdout = io::stdout().as_fd().try_clone_to_owned();
+    match stdout.and_then(|stdout| File::from(stdout).write_all(text)) {
+        Err(error) if error.kind() != ErrorKind::BrokenPipe => {
+            Err(format!("can't write the output: {error}").into())
+        }
+        _ => Ok(()),
+    }
+}
+
+/// Returns the text to print.
+async fn answer(mut args: &[String]) -> Result<Vec<u8>, Box<dyn Error>> {
     let mut response = Response::LowPass;
     let mut source = 0;
     let mut gains_at_hz = Vec::new();
@@ -59,6 +74,7 @@ async fn run(mut args: &[String]) -> Result<(), Box<dyn Error>> {
     let max_gain_sensitivity = args.get(7).map(|arg| number(arg)).transpose()?;
 
     let catalog = Catalog::load(&args[0..1], &args[1..2]).await?;
+    let mut text = Vec::new();
     match shape {
         Shape::Stage { .. } if !gains_at_hz.is_empty() => return Err(USAGE.into()),
         Shape::Stage { q } => {
@@ -72,7 +88,7 @@ async fn run(mut args: &[String]) -> Result<(), Box<dyn Error>> {
                 max_results: MAX_RESULTS,
             };
             let search = catalog.search_with_source(&request, response, source);
-            print_designs(&search.await?);
+            write_designs(&mut text, &search.await?)?;
         }
         Shape::Filter { family, order } => {
             let request = FilterRequest {
@@ -87,11 +103,12 @@ async fn run(mut args: &[String]) -> Result<(), Box<dyn Error>> {
                 max_results: MAX_RESULTS,
                 gains_at_hz,
             };
-            print_filter(&catalog.search_filter_with_source(&request, source).await?);
+            let search = catalog.search_filter_with_source(&request, source);
+            write_filter(&mut text, &search.await?)?;
         }
     }
 
-    Ok(())
+    Ok(text)
 }
 
 /// What the argument after the cutoff asks for.
@@ -146,12 +163,12 @@ fn decimal_places(arg: &str) -> Result<f64, String> {
     })
 }
 
-fn print_filter(filter: &Filter) {
+fn write_filter(out: &mut impl Write, filter: &Filter) -> io::Result<()> {
     for (number, stage) in (1..).zip(&filter.stages) {
         match stage {
             Stage::FirstOrder { target_hz, pairs } => {
-                println!("Stage {number}: {} Hz, first order", hertz(*target_hz));
-                print_pairs(pairs);
+                writeln!(out, "Stage {number}: {} Hz, first order", hertz(*target_hz))?;
+                write_pairs(out, pairs)?;
             }
             Stage::SecondOrder {
                 target_hz,
@@ -159,62 +176,68 @@ fn print_filter(filter: &Filter) {
                 least_spread,
                 designs,
             } => {
-                println!(
+                writeln!(
+                    out,
                     "Stage {number}: {} Hz, Q {target_q:.5}, least spread {least_spread:.3}",
                     hertz(*target_hz)
-                );
-                print_designs(designs);
+                )?;
+                write_designs(out, designs)?;
             }
         }
-        println!();
+        writeln!(out)?;
     }
 
     let Some(figures) = &filter.figures else {
-        println!("A stage has no design, so there are no figures for the whole filter.");
-        return;
+        return writeln!(
+            out,
+            "A stage has no design, so there are no figures for the whole filter."
+        );
     };
 
-    println!("With each stage's first design:");
+    writeln!(out, "With each stage's first design:")?;
     for gain in &figures.gains {
-        println!(
+        writeln!(
+            out,
             "Gain at {} Hz: {:.3} dB (ideal {:.3})",
             gain.frequency_hz, gain.gain_db, gain.ideal_db
-        );
+        )?;
     }
-    println!("Half power: {} Hz", hertz(figures.half_power_hz));
-    println!("Deviation: {:.3} dB", figures.deviation_db);
+    writeln!(out, "Half power: {} Hz", hertz(figures.half_power_hz))?;
+    writeln!(out, "Deviation: {:.3} dB", figures.deviation_db)
 }
 
-fn print_pairs(pairs: &[Pair]) {
+fn write_pairs(out: &mut impl Write, pairs: &[Pair]) -> io::Result<()> {
     if pairs.is_empty() {
-        println!("No pair is within that tolerance.");
-        return;
+        return writeln!(out, "No pair is within that tolerance.");
     }
 
-    println!("     R      C         Hz    error");
+    writeln!(out, "     R      C         Hz    error")?;
     for pair in pairs {
-        println!(
+        writeln!(
+            out,
             "{:>6} {:>6} {:>10} {:>7.3}%",
             ohms(pair.r_milliohms),
             farads(pair.c_femtofarads),
             hertz(pair.frequency_hz),
             pair.error * 100.0,
-        );
+        )?;
     }
+    Ok(())
 }
 
-fn print_designs(designs: &[Design]) {
+fn write_designs(out: &mut impl Write, designs: &[Design]) -> io::Result<()> {
     if designs.is_empty() {
-        println!("No design meets those limits.");
+        writeln!(out, "No design meets those limits.")
     } else {
-        println!("    R1     R2     C1     C2  cutoff Hz       Q   error   S(R1)   S(R2)   S(C1)   S(C2) S(gain)");
-        designs.iter().for_each(print_row);
+        writeln!(out, "    R1     R2     C1     C2  cutoff Hz       Q   error   S(R1)   S(R2)   S(C1)   S(C2) S(gain)")?;
+        designs.iter().try_for_each(|design| write_row(out, design))
     }
 }
 
-fn print_row(design: &Design) {
+fn write_row(out: &mut impl Write, design: &Design) -> io::Result<()> {
     let (parts, s) = (&design.parts, &design.sensitivities);
-    println!(
+    writeln!(
+        out,
         "{:>6} {:>6} {:>6} {:>6} {:>10} {:>7} {:>6.3}% {:>7.3} {:>7.3} {:>7.3} {:>7.3} {:>7.3}",
         ohms(parts.r1_milliohms),
         ohms(parts.r2_milliohms),
@@ -228,7 +251,7 @@ fn print_row(design: &Design) {
         s.c1,
         s.c2,
         s.gain,
-    );
+    )
 }
 
 /// Writes a frequency to at least seven digits, which is one part in a million.
