@@ -1,7 +1,10 @@
 //! Runs the caller as its user would.
 
+use std::ffi::OsStr;
 use std::fs::File;
 use std::io;
+use std::os::unix::ffi::OsStrExt;
+use std::path::Path;
 use std::process::{Command, Output, Stdio};
 use stet_sallenkey::{stet, Catalog, Design, Family, FilterRequest, Request, Response, Stage};
 
@@ -483,4 +486,20 @@ fn its_exit_code_is_right_wherever_its_output_and_its_messages_go() {
             }
         }
     }
+}
+
+#[test]
+fn a_table_whose_name_is_not_utf8_is_refused() {
+    let rest = "capacitors-e12.txt 1000 0.7071 0.01 10 0.5";
+    let run = |name: &[u8]| {
+        let path = Path::new(env!("CARGO_TARGET_TMPDIR")).join(OsStr::from_bytes(name));
+        std::fs::write(&path, include_str!("../../../tables/resistors-e24.txt")).unwrap();
+        caller().arg(path).args(rest.split(' ')).output().unwrap()
+    };
+
+    assert!(only_message(run(b"widerst\xe4nde.txt")).contains("widerst"));
+    assert_eq!(
+        run("widerstände.txt".as_bytes()),
+        find_values(&format!("resistors-e24.txt {rest}"))
+    );
 }
