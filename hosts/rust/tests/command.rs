@@ -3,7 +3,7 @@
 use std::ffi::OsStr;
 use std::fs::File;
 use std::io;
-use std::os::unix::ffi::OsStrExt;
+use std::os::unix::{ffi::OsStrExt, process::CommandExt};
 use std::path::Path;
 use std::process::{Command, Output, Stdio};
 use stet_sallenkey::{stet, Catalog, Design, Family, FilterRequest, Request, Response, Stage};
@@ -502,4 +502,74 @@ fn a_table_whose_name_is_not_utf8_is_refused() {
         run("widerstände.txt".as_bytes()),
         find_values(&format!("resistors-e24.txt {rest}"))
     );
+}
+
+/// Runs a command line of each kind, with this word in place of each of its arguments in turn.
+fn runs_with(word: &[u8]) -> Vec<Output> {
+    let mut outputs = Vec::new();
+    for line in [
+        coarse("--source 600 ", "0.7071") + " 2",
+        coarse("--high-pass --at 2000 ", "chebyshev:3:1"),
+    ] {
+        for at in 0..line.split(' ').count() {
+            let mut args: Vec<_> = line.split(' ').map(OsStr::new).collect();
+            args[at] = OsStr::from_bytes(word);
+            outputs.push(caller().args(args).output().unwrap());
+        }
+    }
+
+    outputs
+}
+
+#[test]
+fn any_argument_that_is_not_utf8_is_shown_and_refused() {
+    // A stray byte, a character that's cut short, an overlong one, a surrogate, and line endings.
+    let flaws: [&[u8]; 5] = [
+        b"\xff",
+        b"\xe2\x82",
+        b"\xc0\xaf",
+        b"\xed\xa0\x80",
+        b"\n\x80\r\n",
+    ];
+    for flaw in flaws {
+        for output in runs_with(&["før".as_bytes(), flaw, b"after"].concat()) {
+            let said = only_message(output);
+            assert!(said.contains("før") && said.contains("after"), "{said}");
+        }
+    }
+}
+
+#[test]
+fn any_other_argument_is_answered_or_refused() {
+    let numbers =
+        "0 -0 -1 5e-324 1e-300 1e300 1.7976931348623157e308 inf -inf NaN 1e99999999999999999999";
+    let others = "- -- . e : :: é \n bessel: bessel:-9223372036854775808 chebyshev:1:NaN --at";
+    let long = "9".repeat(100_000);
+    for word in numbers
+        .split(' ')
+        .chain(others.split(' '))
+        .chain(["", &long])
+    {
+        for output in runs_with(word.as_bytes()) {
+            let ending = (
+                output.status.code(),
+                output.stdout.is_empty(),
+                output.stderr.is_empty(),
+            );
+            assert!(
+                matches!(ending, (Some(0), false, true) | (Some(1), true, false)),
+                "{word:.40}: {output:?}"
+            );
+        }
+    }
+}
+
+#[test]
+fn the_callers_own_name_need_not_be_utf8() {
+    let args = coarse("", "0.7071");
+    let mut command = caller();
+    command
+        .arg0(OsStr::from_bytes(b"find-\xff"))
+        .args(args.split(' '));
+    assert_eq!(command.output().unwrap(), find_values(&args));
 }
