@@ -31,8 +31,8 @@ Rules 1 to 7 are about every second-order stage, low-pass or high-pass, alone or
 16. I can always cancel a search. On four cores no poll takes over a second, at any tolerance, for a
     list of up to 100 designs, alone or in a whole filter. That goes for 100,000 resistors with the
     supplied capacitors, and for 1,344 with 216. No table is refused for its size.
-17. The caller never panics, wherever its output goes. If it fails, its exit code is 1, even when
-    its message can't be written.
+17. The caller never panics, whatever its arguments and wherever its output goes. If it fails, its
+    exit code is 1, even when its message can't be written.
 
 ## Other rules
 - A figure that's exactly at its limit is allowed. The limits on spread and sensitivity may be

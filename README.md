@@ -36,7 +36,7 @@ cargo run --quiet --manifest-path hosts/rust/Cargo.toml -- \
 
 A design's cutoff is shown to at least five significant digits, and its Q to at least four. If the
 caller can't write its output, it says so and exits with 1. But if a pipe's reader has gone, it
-says nothing and exits with 0.
+says nothing and exits with 0. An argument that isn't UTF-8 is refused, even a table's name.
 
 Put `--high-pass` first for a high-pass. For a whole filter, write `butterworth:ORDER`,
 `bessel:ORDER` or `chebyshev:ORDER:RIPPLE_DB` in place of Q, and put `--at HZ` before the tables for

@@ -1,7 +1,7 @@
 //! Prints the best Sallen-Key designs for a cutoff and a Q, or for each stage of a whole filter.
 
 use std::io::{self, ErrorKind, Write};
-use std::{env, error::Error, fs::File, os::fd::AsFd, process::ExitCode};
+use std::{env, error::Error, ffi::OsString, fs::File, os::fd::AsFd, process::ExitCode};
 use stet_sallenkey::{
     stet, Catalog, Design, Family, Filter, FilterRequest, Pair, Request, Response, Stage,
 };
@@ -16,8 +16,7 @@ FILTER is butterworth:ORDER, bessel:ORDER or chebyshev:ORDER:RIPPLE_DB";
 const MAX_RESULTS: i64 = 5;
 
 fn main() -> ExitCode {
-    let args: Vec<String> = env::args().skip(1).collect();
-    match stet::block_on(answer(&args)).and_then(|text| print(&text)) {
+    match run() {
         Ok(()) => ExitCode::SUCCESS,
         Err(error) => {
             // If this can't be written, the exit code still tells of the failure.
@@ -25,6 +24,14 @@ fn main() -> ExitCode {
             ExitCode::FAILURE
         }
     }
+}
+
+fn run() -> Result<(), Box<dyn Error>> {
+    let args = env::args_os().skip(1).map(OsString::into_string);
+    let args = args
+        .collect::<Result<Vec<_>, _>>()
+        .map_err(|arg| format!("{arg:?} isn't UTF-8"))?;
+    print(&stet::block_on(answer(&args))?)
 }
 
 /// Writes all of the output. A pipe whose reader has gone isn't a failure.
