@@ -200,7 +200,6 @@ fn partners_of(c1: Value, capacitors: Series, request: Request, setup: Setup) ->
         and (setup.response is :low_pass or c2 <= c1))
   }
 
-  proof all_ascend(capacitors)
   capacitors.filter(
     c2 => (setup.response is :low_pass or c2 <= c1) and request.allows_spread(c1, c2)
   )

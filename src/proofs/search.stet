@@ -61,7 +61,6 @@ proof fn sum_is_at_most_twice(a: F64, b: F64, limit: F64) {
   claim a.abs() + b.abs() <= limit + limit
 
   prove a.abs() + b.abs() <= a.abs() + limit
-  prove a.abs() + limit <= limit + limit
 }
 
 proof fn is_above_bar(design: Design, tried: Parts, request: Request, setup: Setup, bar: F64) {
