@@ -66,5 +66,7 @@ Rules 1 to 7 are about every second-order stage, low-pass or high-pass, alone or
   isn't a whole number of milliohms is refused and never rounded.
 - The caller shows a design's cutoff to two decimal places and its Q to four, and only adds more
   where rule 14 needs them: below 100 Hz, or a Q of 0.1.
+- Output that was closed before the caller began, as by `>&-`, is discarded as /dev/null's would be.
+  A limit on file size, as by `ulimit -f`, ends the caller by the system's usual signal.
 - A table's line ends at LF, at CR LF or at a CR alone. Nothing else ends a comment, not even a form
   feed or one of Unicode's line separators.
