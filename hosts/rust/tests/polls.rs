@@ -127,8 +127,8 @@ fn every_setting(name: &str) -> Vec<(String, Arc<Catalog>, Response, i64, f64)> 
     settings
 }
 
-/// This is long enough for several polls.
-const A_WHILE: Duration = Duration::from_millis(150);
+/// This is long enough for several quick polls, and a slow one is always timed to its end.
+const A_WHILE: Duration = Duration::from_millis(40);
 
 #[test]
 fn so_can_any_search_for_a_stage() {
