@@ -1,29 +1,25 @@
 //! Runs the caller as its user would.
 
+mod common;
+
+use common::{load, supplied_table, write_table, TABLES};
 use std::ffi::OsStr;
-use std::fs::File;
+use std::fs::{self, File};
 use std::io;
 use std::os::unix::{ffi::OsStrExt, process::CommandExt};
 use std::path::Path;
 use std::process::{Command, Output, Stdio};
-use stet_sallenkey::{stet, Catalog, Design, Family, FilterRequest, Request, Response, Stage};
+use stet_sallenkey::{stet, Design, Family, FilterRequest, Request, Response, Stage};
 
 /// Returns a command that runs the caller beside the supplied tables.
 fn caller() -> Command {
     let mut command = Command::new(env!("CARGO_BIN_EXE_find-values"));
-    command.current_dir(concat!(env!("CARGO_MANIFEST_DIR"), "/../../tables"));
+    command.current_dir(TABLES);
     command
 }
 
 fn find_values(args: &str) -> Output {
     caller().args(args.split(' ')).output().unwrap()
-}
-
-/// Writes a table, and returns its path. Each test uses its own names, since they run together.
-fn write_table(name: &str, text: &str) -> String {
-    let path = format!("{}/{name}", env!("CARGO_TARGET_TMPDIR"));
-    std::fs::write(&path, text).unwrap();
-    path
 }
 
 #[test]
@@ -199,10 +195,7 @@ fn a_source_of_zero_changes_nothing() {
 #[test]
 fn a_source_is_read_to_the_milliohm() {
     // With 1 milliohm and 1 farad, the frequency shows just what the source was taken to be.
-    let folder = env!("CARGO_TARGET_TMPDIR");
-    let (resistors, capacitors) = (format!("{folder}/1m.txt"), format!("{folder}/1.txt"));
-    std::fs::write(&resistors, "1m").unwrap();
-    std::fs::write(&capacitors, "1").unwrap();
+    let (resistors, capacitors) = (write_table("1m"), write_table("1"));
 
     for (ohms, milliohms) in [
         ("0.001", 1.0),
@@ -262,10 +255,7 @@ fn it_says_what_is_wrong_with_a_source() {
 
 #[test]
 fn it_shows_a_cutoff_of_a_few_millihertz() {
-    let tables = [
-        write_table("slow-r.txt", "6.8M 10M"),
-        write_table("slow-c.txt", "3.3u 6.8u"),
-    ];
+    let tables = [write_table("6.8M 10M"), write_table("3.3u 6.8u")];
     for (shape, headings) in [("0.7071", 1), ("butterworth:2", 2)] {
         let request = ["0.004", shape, "0.02", "10", "0.5"];
         let lines = lines_from(caller().args(&tables).args(request));
@@ -332,10 +322,10 @@ fn every_cutoff_and_q_that_it_prints_is_the_designs_own() {
     let drawn = (0..100).map(|_| [draw(), draw(), draw(), draw()]);
     for [r1, r2, c1, c2] in drawn.chain(extremes) {
         let tables = [
-            write_table("drawn-r.txt", &format!("{r1}m {r2}m")),
-            write_table("drawn-c.txt", &format!("{c1}e-15 {c2}e-15")),
+            write_table(&format!("{r1}m {r2}m")),
+            write_table(&format!("{c1}e-15 {c2}e-15")),
         ];
-        let catalog = stet::block_on(Catalog::load(&tables[..1], &tables[1..])).unwrap();
+        let catalog = load(&tables[0], &tables[1]);
         for (option, response) in [
             (None, Response::LowPass),
             (Some("--high-pass"), Response::HighPass),
@@ -493,7 +483,7 @@ fn a_table_whose_name_is_not_utf8_is_refused() {
     let rest = "capacitors-e12.txt 1000 0.7071 0.01 10 0.5";
     let run = |name: &[u8]| {
         let path = Path::new(env!("CARGO_TARGET_TMPDIR")).join(OsStr::from_bytes(name));
-        std::fs::write(&path, include_str!("../../../tables/resistors-e24.txt")).unwrap();
+        fs::copy(supplied_table("resistors-e24"), &path).unwrap();
         caller().arg(path).args(rest.split(' ')).output().unwrap()
     };
 

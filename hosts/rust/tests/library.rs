@@ -1,23 +1,17 @@
 //! Tests the built library, with real files and real threads.
 
+mod common;
 #[path = "library/filter.rs"]
 mod filter;
 
+use common::{supplied_catalog, supplied_table, wide_catalog, widest_catalog};
 use std::f64::consts::TAU;
 use std::future::{poll_fn, Future};
 use std::pin::Pin;
 use std::task::Poll;
-use std::{fs, thread};
+use std::thread;
 use stet_sallenkey::{stet, Catalog, Design, LoadError, Parts, Request, Response, SystemFsError};
 use Response::{HighPass, LowPass};
-
-fn table(name: &str) -> String {
-    format!("{}/../../tables/{name}.txt", env!("CARGO_MANIFEST_DIR"))
-}
-
-fn load(resistors: String, capacitors: String) -> Catalog {
-    stet::block_on(Catalog::load(&[resistors], &[capacitors])).unwrap()
-}
 
 fn search(catalog: &Catalog, request: &Request, response: Response) -> Vec<Design> {
     match response {
@@ -43,30 +37,6 @@ fn poll_once<F: Future>(mut future: Pin<&mut F>) -> Poll<F::Output> {
 
 fn request(cutoff_hz: f64, q: f64, tolerance: f64, max_spread: f64) -> Request {
     Request::with_defaults(cutoff_hz, q, tolerance, max_spread, 0.5)
-}
-
-/// Writes and loads tables as large as a real range gets: E192 resistors from 1 ohm to 10M, and
-/// 24 capacitors a decade from 1p to 1m. Each test uses its own `name`, since they run together.
-fn widest_catalog(name: &str) -> Catalog {
-    wide_catalog(name, 192, 24)
-}
-
-/// Does the same with these numbers of values in each decade.
-fn wide_catalog(name: &str, resistors: i32, capacitors: i32) -> Catalog {
-    let write = |kind: &str, steps: i32, decades: std::ops::Range<i32>| {
-        let mut text = String::new();
-        for decade in decades {
-            for step in 0..steps {
-                text += &format!("{:.2}e{decade}\n", 10f64.powf(step as f64 / steps as f64));
-            }
-        }
-
-        let path = format!("{}/{name}-{kind}.txt", env!("CARGO_TARGET_TMPDIR"));
-        fs::write(&path, text).unwrap();
-        path
-    };
-
-    load(write("r", resistors, 0..7), write("c", capacitors, -12..-3))
 }
 
 /// Returns the parts' combined error, or none if they break a limit. It uses the textbook's
@@ -208,7 +178,7 @@ fn so_it_does_with_a_source() {
 }
 
 fn assert_finds_what_the_textbook_does(response: Response, source: i64) {
-    let catalog = load(table("resistors-e24"), table("capacitors-e12"));
+    let catalog = supplied_catalog("e24", "e12");
     for base in [
         request(1_000.0, 0.7071, 0.01, 10.0),
         request(50.0, 0.5412, 0.02, 1.2),
@@ -247,7 +217,7 @@ fn assert_finds_what_the_textbook_does(response: Response, source: i64) {
 
 #[test]
 fn threads_that_share_a_catalog_get_what_each_would_alone() {
-    let catalog = load(table("resistors-e96"), table("capacitors-e12"));
+    let catalog = supplied_catalog("e96", "e12");
     let requests: Vec<_> = (1..=8)
         .map(|n| request(500.0 * n as f64, 0.8, 0.02, 10.0))
         .collect();
@@ -267,7 +237,7 @@ fn threads_that_share_a_catalog_get_what_each_would_alone() {
 
 #[test]
 fn so_do_threads_with_different_sources() {
-    let catalog = load(table("resistors-e96"), table("capacitors-e12"));
+    let catalog = supplied_catalog("e96", "e12");
     let request = request(1e3, 0.8, 0.02, 10.0);
     let from = |source| search_from(&catalog, &request, LowPass, source);
     let alone = [0, 50_000, 600_000, 10_000_000].map(|source| (source, from(source)));
@@ -281,7 +251,7 @@ fn so_do_threads_with_different_sources() {
 
 #[test]
 fn the_widest_tables_are_searched_even_with_no_real_limits() {
-    let catalog = widest_catalog("widest");
+    let catalog = widest_catalog();
     assert_eq!(catalog.resistors_milliohms().unwrap().len(), 1344);
     assert_eq!(catalog.capacitors_femtofarads().unwrap().len(), 216);
 
@@ -306,7 +276,7 @@ fn the_widest_tables_are_searched_even_with_no_real_limits() {
 
 #[test]
 fn a_long_list_from_the_widest_tables_fits_in_memory() {
-    let catalog = widest_catalog("long-list");
+    let catalog = widest_catalog();
     let request = Request {
         max_results: 20_000,
         ..request(1e3, 0.7071, 1.0, f64::INFINITY)
@@ -320,7 +290,7 @@ fn a_long_list_from_the_widest_tables_fits_in_memory() {
 #[test]
 fn memory_goes_by_the_length_of_the_list_and_not_by_the_tables() {
     for (resistors, capacitors) in [(48, 3), (24, 12), (12, 48)] {
-        let catalog = wide_catalog("memory", resistors, capacitors);
+        let catalog = wide_catalog(resistors, capacitors);
         for tolerance in [0.1, 1.0, 1e9] {
             for max_results in [10, 1_000, 10_000] {
                 let request = Request {
@@ -338,7 +308,7 @@ fn memory_goes_by_the_length_of_the_list_and_not_by_the_tables() {
 
 #[test]
 fn a_sensitivity_that_nothing_meets_is_answered_without_a_search() {
-    let catalog = widest_catalog("unmeetable");
+    let catalog = widest_catalog();
     let request = Request {
         max_sensitivity: 0.4,
         ..request(1e3, 0.7071, 5.0, f64::INFINITY)
@@ -349,7 +319,7 @@ fn a_sensitivity_that_nothing_meets_is_answered_without_a_search() {
 
 #[test]
 fn a_long_search_yields_and_can_be_dropped() {
-    let catalog = widest_catalog("dropped");
+    let catalog = widest_catalog();
     let request = request(1e3, 0.7071, 0.01, f64::INFINITY);
     let mut pending = Box::pin(catalog.search(&request));
     assert!(poll_once(pending.as_mut()).is_pending());
@@ -360,7 +330,7 @@ fn a_long_search_yields_and_can_be_dropped() {
 
 #[test]
 fn a_request_that_makes_no_sense_is_rejected() {
-    let catalog = load(table("resistors-e24"), table("capacitors-e6"));
+    let catalog = supplied_catalog("e24", "e6");
     let good = || request(1_000.0, 0.7071, 0.05, 10.0);
     for bad in [
         Request {
@@ -411,9 +381,10 @@ fn a_request_that_makes_no_sense_is_rejected() {
 
 #[test]
 fn a_missing_table_arrives_as_a_load_error() {
-    match stet::block_on(Catalog::load(&[table("resistors-e24")], &[table("gone")])) {
+    let (resistors, gone) = ([supplied_table("resistors-e24")], [supplied_table("gone")]);
+    match stet::block_on(Catalog::load(&resistors, &gone)) {
         Err(stet::Error::Failed(LoadError::Unreadable { path, reason })) => {
-            assert_eq!((path, reason), (table("gone"), SystemFsError::Missing));
+            assert_eq!((&path, reason), (&gone[0], SystemFsError::Missing));
         }
         other => panic!("{:?}", other.err()),
     }

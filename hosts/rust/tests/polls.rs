@@ -1,45 +1,24 @@
 //! Tests that a search never holds its thread for long. These are timed, so they have a program of
 //! their own, and run one at a time.
 
+mod common;
+
+use common::{load, supplied_table, widest_catalog, write_table};
 use std::future::{poll_fn, Future};
 use std::sync::mpsc::{self, RecvTimeoutError};
 use std::sync::{Arc, Mutex};
 use std::task::Poll;
+use std::thread;
 use std::time::{Duration, Instant};
-use std::{fs, thread};
 use stet_sallenkey::{stet, Catalog, Family, FilterRequest, Parts, Request, Response};
 use Response::{HighPass, LowPass};
 
-const E12: &str = include_str!("../../../tables/capacitors-e12.txt");
-
 static ONE_AT_A_TIME: Mutex<()> = Mutex::new(());
 
-fn load(name: &str, resistors: &str, capacitors: &str) -> Arc<Catalog> {
-    let write = |kind: &str, text: &str| {
-        let path = format!("{}/polls-{name}-{kind}.txt", env!("CARGO_TARGET_TMPDIR"));
-        fs::write(&path, text).unwrap();
-        [path]
-    };
-    let (resistors, capacitors) = (write("r", resistors), write("c", capacitors));
-    Arc::new(stet::block_on(Catalog::load(&resistors, &capacitors)).unwrap())
-}
-
-/// Loads every multiple of 10 ohms up to 1M, with the supplied capacitors.
-fn decade_box(name: &str) -> Arc<Catalog> {
+/// Loads every multiple of 10 ohms up to 1M, with the supplied E12 capacitors.
+fn decade_box() -> Catalog {
     let resistors: String = (1..=100_000).map(|n| format!("{n}0\n")).collect();
-    load(name, &resistors, E12)
-}
-
-/// Loads README.md's 1,344 resistors and 216 capacitors.
-fn widest_catalog(name: &str) -> Arc<Catalog> {
-    let series = |steps: i32, decades: std::ops::Range<i32>| -> String {
-        let digits = |step| 10f64.powf(step as f64 / steps as f64);
-        decades
-            .flat_map(|decade| (0..steps).map(move |step| (step, decade)))
-            .map(|(step, decade)| format!("{:.2}e{decade}\n", digits(step)))
-            .collect()
-    };
-    load(name, &series(192, 0..7), &series(24, -12..-3))
+    load(&write_table(&resistors), &supplied_table("capacitors-e12"))
 }
 
 /// Polls a search for this long or until it ends, and drops it. Each poll, and the drop, has to
@@ -82,7 +61,7 @@ fn q_of_5(tolerance: f64) -> Request {
 
 #[test]
 fn a_search_of_a_decade_box_can_be_dropped() {
-    let catalog = decade_box("dropped");
+    let catalog = Arc::new(decade_box());
     for response in [LowPass, HighPass] {
         for tolerance in [0.01, 0.05] {
             let catalog = catalog.clone();
@@ -99,7 +78,7 @@ fn a_search_of_a_decade_box_can_be_dropped() {
 #[test]
 #[ignore = "it takes a minute, so slow/decade_box.sh runs it"]
 fn left_to_finish_it_finds_the_best_design() {
-    let catalog = decade_box("finished");
+    let catalog = decade_box();
     assert_can_be_dropped("to its end", Duration::MAX, move || async move {
         let designs = catalog.search(&q_of_5(0.01)).await.unwrap();
         let expected = Parts {
@@ -113,9 +92,10 @@ fn left_to_finish_it_finds_the_best_design() {
 }
 
 /// Returns each large catalog with each way to wire a stage, and each kind of tolerance.
-fn every_setting(name: &str) -> Vec<(String, Arc<Catalog>, Response, i64, f64)> {
+fn every_setting() -> Vec<(String, Arc<Catalog>, Response, i64, f64)> {
     let mut settings = Vec::new();
-    for (tables, catalog) in [("box", decade_box(name)), ("widest", widest_catalog(name))] {
+    for (tables, catalog) in [("box", decade_box()), ("widest", widest_catalog())] {
+        let catalog = Arc::new(catalog);
         for (response, source) in [(LowPass, 0), (LowPass, 600_000), (HighPass, 0)] {
             for tolerance in [0.0, 0.05, 1e9] {
                 let name = format!("{tables}, {response:?} from {source} milliohms");
@@ -132,7 +112,7 @@ const A_WHILE: Duration = Duration::from_millis(40);
 
 #[test]
 fn so_can_any_search_for_a_stage() {
-    for (name, catalog, response, source, tolerance) in every_setting("stage") {
+    for (name, catalog, response, source, tolerance) in every_setting() {
         let ordinary = Request {
             max_results: 100,
             ..Request::with_defaults(1e5, 0.7071, tolerance, f64::INFINITY, 0.5)
@@ -162,7 +142,7 @@ fn so_can_any_search_for_a_stage() {
 
 #[test]
 fn so_can_any_search_for_a_whole_filter() {
-    for (name, catalog, response, source, tolerance) in every_setting("filter") {
+    for (name, catalog, response, source, tolerance) in every_setting() {
         // These begin with a first-order stage, and with a second-order one.
         for order in [3, 10] {
             let (family, spread) = (Family::Butterworth, f64::INFINITY);

@@ -108,9 +108,8 @@ fn outward(hertz: f64, factor: f64, response: Response) -> f64 {
 
 #[test]
 fn the_figures_are_those_of_the_parts() {
-    // The coarse tables miss the targets widely, so their gains can cross half power many times.
-    let fine = load(table("resistors-e24"), table("capacitors-e6"));
-    for catalog in [fine, wide_catalog("coarse", 1, 1)] {
+    // One value to a decade misses the targets widely, so the gain can cross half power many times.
+    for catalog in [supplied_catalog("e24", "e6"), wide_catalog(1, 1)] {
         for (mut request, source) in every_kind_and_source() {
             request.gains_at_hz = vec![1e9, 0.001, 999.0, 1e3, 999.0, 1_500.0];
             let response = request.response;
@@ -153,7 +152,7 @@ fn the_figures_are_those_of_the_parts() {
 
 #[test]
 fn each_stage_lists_what_a_single_search_does() {
-    let catalog = load(table("resistors-e24"), table("capacitors-e6"));
+    let catalog = supplied_catalog("e24", "e6");
     for (kind, source) in every_kind_and_source() {
         let whole = FilterRequest {
             tolerance: 0.02,
@@ -188,7 +187,7 @@ fn each_stage_lists_what_a_single_search_does() {
 
 #[test]
 fn threads_that_share_a_catalog_get_the_filters_that_each_would_alone() {
-    let catalog = load(table("resistors-e24"), table("capacitors-e12"));
+    let catalog = supplied_catalog("e24", "e12");
     let requests: Vec<_> = every_kind().into_iter().step_by(9).collect();
     let alone: Vec<_> = requests
         .iter()
@@ -206,10 +205,7 @@ fn threads_that_share_a_catalog_get_the_filters_that_each_would_alone() {
 fn a_search_for_a_filter_yields_and_can_be_dropped() {
     // A search only yields once it has run for a millisecond. A first-order stage can get through
     // the widest real tables in less, so it's given about 100 times as many pairs.
-    for (order, catalog) in [
-        (1, wide_catalog("dropped-pairs", 1_000, 1_000)),
-        (10, widest_catalog("dropped-filter")),
-    ] {
+    for (order, catalog) in [(1, wide_catalog(1_000, 1_000)), (10, widest_catalog())] {
         let request = FilterRequest {
             tolerance: 0.01,
             ..loose(HighPass, chebyshev(3.0), order)
@@ -225,7 +221,7 @@ fn a_search_for_a_filter_yields_and_can_be_dropped() {
 #[test]
 fn a_first_order_stages_memory_goes_by_the_length_of_its_list() {
     // All of the 2.3 million pairs are within the tolerance, and would take 74 MB.
-    let catalog = wide_catalog("pairs", 192, 192);
+    let catalog = wide_catalog(192, 192);
     let request = FilterRequest {
         tolerance: f64::MAX,
         ..loose(LowPass, Family::Bessel, 1)
@@ -237,7 +233,7 @@ fn a_first_order_stages_memory_goes_by_the_length_of_its_list() {
 
 #[test]
 fn what_is_out_of_range_is_refused_by_name_and_what_is_at_its_end_is_not() {
-    let catalog = load(table("resistors-e24"), table("capacitors-e6"));
+    let catalog = supplied_catalog("e24", "e6");
     let ask = |order, ripple_db, cutoff_hz, gain_at_hz| {
         let request = FilterRequest {
             cutoff_hz,
@@ -274,7 +270,7 @@ fn what_is_out_of_range_is_refused_by_name_and_what_is_at_its_end_is_not() {
 
 #[test]
 fn a_bad_source_is_refused_with_the_reason_for_a_stage_and_for_a_filter() {
-    let catalog = load(table("resistors-e24"), table("capacitors-e6"));
+    let catalog = supplied_catalog("e24", "e6");
     let ask = |response, source| {
         let (single, whole) = (
             request(1e3, 0.7071, 0.05, 10.0),
