@@ -22,28 +22,152 @@ fn find_values(args: &str) -> Output {
     caller().args(args.split(' ')).output().unwrap()
 }
 
+/// Runs the caller on tables at these paths, which may have spaces in them.
+fn find_values_in(tables: &[String; 2], options: &str, request: &str) -> Output {
+    let mut command = caller();
+    command.args(options.split_whitespace()).args(tables);
+    command.args(request.split(' ')).output().unwrap()
+}
+
+/// Returns the arguments for a request from the coarsest tables.
+fn coarse(options: &str, shape: &str) -> String {
+    format!("{options}resistors-e24.txt capacitors-e6.txt 1000 {shape} 0.05 10 0.5")
+}
+
+/// Runs a command line of each kind, with this word in place of each of its arguments in turn.
+fn runs_with(word: &[u8]) -> Vec<Output> {
+    let mut outputs = Vec::new();
+    for line in [
+        coarse("--source 600 ", "0.7071") + " 2",
+        coarse("--high-pass --at 2000 ", "chebyshev:3:1"),
+    ] {
+        for at in 0..line.split(' ').count() {
+            let mut args: Vec<_> = line.split(' ').map(OsStr::new).collect();
+            args[at] = OsStr::from_bytes(word);
+            outputs.push(caller().args(args).output().unwrap());
+        }
+    }
+
+    outputs
+}
+
+/// Where a run's output, or its messages, may go.
+#[derive(Clone, Copy, Debug, PartialEq)]
+enum Sink {
+    Reader,
+    ClosedPipe,
+    FullDisk,
+    ReadOnlyFile,
+}
+
+impl Sink {
+    const ALL: [Sink; 4] = [
+        Sink::Reader,
+        Sink::ClosedPipe,
+        Sink::FullDisk,
+        Sink::ReadOnlyFile,
+    ];
+
+    fn open(self) -> Stdio {
+        match self {
+            Sink::Reader => Stdio::piped(),
+            Sink::ClosedPipe => io::pipe().unwrap().1.into(),
+            Sink::FullDisk => File::create("/dev/full").unwrap().into(),
+            Sink::ReadOnlyFile => File::open("/dev/null").unwrap().into(),
+        }
+    }
+}
+
+/// Checks that a run succeeded with no message, and returns what it printed.
+fn answer(output: Output) -> String {
+    assert!(
+        output.status.success() && output.stderr.is_empty(),
+        "{output:?}"
+    );
+    String::from_utf8(output.stdout).unwrap()
+}
+
+/// Returns the lines of an answer, with single spaces between their words.
+fn answer_lines(output: Output) -> Vec<String> {
+    let squeeze = |line: &str| line.split_whitespace().collect::<Vec<_>>().join(" ");
+    answer(output).lines().map(squeeze).collect()
+}
+
+fn lines_of(args: &str) -> Vec<String> {
+    answer_lines(find_values(args))
+}
+
+/// Checks that a run exited with 1 and printed only a message, which it returns.
+fn refusal(output: Output) -> String {
+    assert_eq!(output.status.code(), Some(1), "{output:?}");
+    assert!(
+        output.stdout.is_empty() && output.stderr.ends_with(b"\n"),
+        "{output:?}"
+    );
+    String::from_utf8(output.stderr).unwrap()
+}
+
+/// Checks that a run was refused in one line, which includes this reason.
+fn assert_refused(output: Output, reason: &str) {
+    let said = refusal(output);
+    assert!(
+        said.lines().count() == 1 && said.contains(reason),
+        "expected {reason:?}: {said}"
+    );
+}
+
+/// Checks that a word is this figure, correctly rounded to at least so many significant digits.
+fn assert_shows(word: &str, figure: f64, least_digits: usize) {
+    let digits = word.replace('.', "").trim_start_matches('0').len();
+    assert!(digits >= least_digits, "{figure} is shown as {word}");
+
+    let places = word.split_once('.').map_or(0, |(_, after)| after.len());
+    assert_eq!(word, format!("{figure:.places$}"));
+}
+
+/// Checks the rows that follow a list's heading against the library's designs.
+fn assert_shows_designs(rows: &[String], designs: &[Design]) {
+    assert!(!designs.is_empty() && rows.len() >= designs.len());
+    for (row, design) in rows.iter().zip(designs) {
+        let words: Vec<_> = row.split(' ').collect();
+        assert_shows(words[4], design.cutoff_hz, 5);
+        assert_shows(words[5], design.q, 4);
+        if design.cutoff_hz >= 100.0 {
+            assert_eq!(words[4], format!("{:.2}", design.cutoff_hz));
+        }
+        if design.q >= 0.1 {
+            assert_eq!(words[5], format!("{:.4}", design.q));
+        }
+    }
+}
+
 #[test]
 fn it_prints_the_best_designs() {
-    let output = find_values("resistors-e96.txt capacitors-e12.txt 1000 0.7071 0.01 10 0.5");
-    assert!(output.status.success());
-
-    let printed = String::from_utf8(output.stdout).unwrap();
-    let rows: Vec<&str> = printed.lines().skip(1).collect();
-    assert_eq!(rows.len(), 5);
+    let lines = lines_of("resistors-e96.txt capacitors-e12.txt 1000 0.7071 0.01 10 0.5");
+    assert_eq!(lines.len(), 6);
     assert_eq!(
-        rows[0].split_whitespace().collect::<Vec<_>>().join(" "),
+        lines[1],
         "3.4k 19.1k 39n 10n 1000.07 0.7073 0.036% 0.349 -0.349 0.500 -0.500 0.589"
     );
+}
 
+#[test]
+fn it_prints_what_the_readme_shows() {
     let readme = include_str!("../../../README.md");
-    assert!(readme.contains(&format!("```text\n{printed}```")));
+    for args in [
+        "resistors-e96.txt capacitors-e12.txt 1000 0.7071 0.01 10 0.5",
+        "--at 2000 resistors-e96.txt capacitors-e12.txt 1000 bessel:3 0.01 10 0.5",
+        "--source 600 resistors-e96.txt capacitors-e12.txt 1000 0.7071 0.01 10 0.5",
+    ] {
+        let printed = answer(find_values(args));
+        assert!(readme.contains(&format!("```text\n{printed}```")), "{args}");
+    }
 }
 
 #[test]
 fn it_says_when_there_are_none() {
     let output = find_values("resistors-e24.txt capacitors-e6.txt 1000 0.7071 0.05 10 0.5 0.4");
-    assert!(output.status.success());
-    assert_eq!(output.stdout, b"No design meets those limits.\n");
+    assert_eq!(answer(output), "No design meets those limits.\n");
 }
 
 #[test]
@@ -56,23 +180,8 @@ fn it_names_a_table_that_it_cannot_use() {
         ),
     ] {
         let output = find_values(&format!("{table} capacitors-e6.txt 1000 0.7071 0.05 10 0.5"));
-        assert_eq!(output.status.code(), Some(1));
-        assert_eq!(String::from_utf8(output.stderr).unwrap(), message);
+assert_eq!(refusal(output), message);
     }
-}
-
-fn lines_of(args: &str) -> Vec<String> {
-    lines_from(caller().args(args.split(' ')))
-}
-
-/// Returns the lines that a successful run prints, with single spaces between their words.
-fn lines_from(command: &mut Command) -> Vec<String> {
-    let output = command.output().unwrap();
-    assert!(output.status.success(), "{output:?}");
-
-    let printed = String::from_utf8(output.stdout).unwrap();
-    let squeeze = |line: &str| line.split_whitespace().collect::<Vec<_>>().join(" ");
-    printed.lines().map(squeeze).collect()
 }
 
 #[test]
@@ -82,17 +191,6 @@ fn it_prints_high_pass_designs() {
     assert_eq!(lines.len(), 6);
     assert!(lines[1].starts_with("3.01k 18.2k 68n 6.8n "));
     assert!(lines[3].starts_with("7.5k 15k 15n 15n "));
-}
-
-#[test]
-fn it_prints_a_whole_filter_as_the_readme_shows() {
-    let output =
-        find_values("--at 2000 resistors-e96.txt capacitors-e12.txt 1000 bessel:3 0.01 10 0.5");
-    assert!(output.status.success());
-
-    let printed = String::from_utf8(output.stdout).unwrap();
-    let readme = include_str!("../../../README.md");
-    assert!(readme.contains(&format!("```text\n{printed}```")));
 }
 
 #[test]
@@ -130,20 +228,24 @@ fn it_says_which_stages_have_no_design() {
 
 #[test]
 fn it_says_what_is_wrong_with_a_request() {
-    for (options, filter, message) in [
-        ("", "1000 high", "\"high\" isn't a number"),
-        ("", "1000 bessel:2.5", "\"2.5\" isn't an order"),
-        ("", "1000 bessel:11", "order: must be from 1 to 10"),
-        ("", "1000 chebyshev:4", "usage: "),
-        ("", "1000 elliptic:4", "usage: "),
-        ("--at 50 ", "1000 0.7071", "usage: "),
-        ("--at 1k ", "1000 bessel:2", "\"1k\" isn't a number"),
+    for (options, shape, reason) in [
+        ("", "high", "\"high\" isn't a number"),
+        ("", "bessel:2.5", "\"2.5\" isn't an order"),
+        ("", "bessel:11", "order: must be from 1 to 10"),
+        ("--at 1k ", "bessel:2", "\"1k\" isn't a number"),
     ] {
-        let output = find_values(&format!(
-            "{options}resistors-e24.txt capacitors-e6.txt {filter} 0.05 10 0.5"
-        ));
-        assert_eq!(output.status.code(), Some(1));
-        assert!(String::from_utf8(output.stderr).unwrap().contains(message));
+        assert_refused(find_values(&coarse(options, shape)), reason);
+    }
+}
+
+#[test]
+fn it_shows_the_usage_for_a_command_line_that_has_the_wrong_form() {
+    for args in [
+        coarse("", "chebyshev:4"),
+        coarse("", "elliptic:4"),
+        coarse("--at 50 ", "0.7071"),
+    ] {
+        assert!(refusal(find_values(&args)).starts_with("usage: "), "{args}");
     }
 }
 
@@ -163,22 +265,6 @@ fn it_allows_for_a_source() {
 }
 
 #[test]
-fn it_prints_designs_for_a_source_as_the_readme_shows() {
-    let output =
-        find_values("--source 600 resistors-e96.txt capacitors-e12.txt 1000 0.7071 0.01 10 0.5");
-    assert!(output.status.success());
-
-    let printed = String::from_utf8(output.stdout).unwrap();
-    let readme = include_str!("../../../README.md");
-    assert!(readme.contains(&format!("```text\n{printed}```")));
-}
-
-/// Returns the arguments for a request from the coarsest tables.
-fn coarse(options: &str, shape: &str) -> String {
-    format!("{options}resistors-e24.txt capacitors-e6.txt 1000 {shape} 0.05 10 0.5")
-}
-
-#[test]
 fn a_source_of_zero_changes_nothing() {
     for response in ["", "--high-pass "] {
         for shape in ["0.7071", "butterworth:3"] {
@@ -195,7 +281,7 @@ fn a_source_of_zero_changes_nothing() {
 #[test]
 fn a_source_is_read_to_the_milliohm() {
     // With 1 milliohm and 1 farad, the frequency shows just what the source was taken to be.
-    let (resistors, capacitors) = (write_table("1m"), write_table("1"));
+    let tables = [write_table("1m"), write_table("1")];
 
     for (ohms, milliohms) in [
         ("0.001", 1.0),
@@ -207,15 +293,13 @@ fn a_source_is_read_to_the_milliohm() {
         ("1000000", 1e9),
         ("1e6", 1e9),
     ] {
-        let output = Command::new(env!("CARGO_BIN_EXE_find-values"))
-            .args(["--source", ohms, &resistors, &capacitors])
-            .args("1000 butterworth:1 1 10 0.5".split(' '))
-            .output()
-            .unwrap();
-        assert!(output.status.success(), "{output:?}");
-
-        let printed = String::from_utf8(output.stdout).unwrap();
-        let row: Vec<_> = printed.lines().nth(2).unwrap().split_whitespace().collect();
+        let option = format!("--source {ohms}");
+        let lines = answer_lines(find_values_in(
+            &tables,
+            &option,
+            "1000 butterworth:1 1 10 0.5",
+        ));
+        let row: Vec<_> = lines[2].split(' ').collect();
         let expected_hz = 1e3 / (std::f64::consts::TAU * (1.0 + milliohms));
         let error = row[2].parse::<f64>().unwrap() / expected_hz - 1.0;
         assert!(error.abs() < 1e-6, "{ohms}: {row:?}");
@@ -227,7 +311,7 @@ fn it_says_what_is_wrong_with_a_source() {
     let out_of_range = "source_milliohms: must be from 0 to 1 MΩ";
     let not_whole = "isn't a whole number of milliohms";
     let high_pass = "high-pass doesn't take a source resistance";
-    for (option, message) in [
+    for (option, reason) in [
         ("-1", out_of_range),
         ("-0.001", out_of_range),
         ("1000000.001", out_of_range),
@@ -244,11 +328,7 @@ fn it_says_what_is_wrong_with_a_source() {
     ] {
         for shape in ["0.7071", "butterworth:3"] {
             let output = find_values(&coarse(&format!("--source {option} "), shape));
-            assert_eq!(output.status.code(), Some(1));
-            assert!(output.stdout.is_empty());
-
-            let said = String::from_utf8(output.stderr).unwrap();
-            assert!(said.contains(message), "{option}: {said}");
+            assert_refused(output, reason);
         }
     }
 }
@@ -257,8 +337,8 @@ fn it_says_what_is_wrong_with_a_source() {
 fn it_shows_a_cutoff_of_a_few_millihertz() {
     let tables = [write_table("6.8M 10M"), write_table("3.3u 6.8u")];
     for (shape, headings) in [("0.7071", 1), ("butterworth:2", 2)] {
-        let request = ["0.004", shape, "0.02", "10", "0.5"];
-        let lines = lines_from(caller().args(&tables).args(request));
+        let request = format!("0.004 {shape} 0.02 10 0.5");
+        let lines = answer_lines(find_values_in(&tables, "", &request));
         let rows = lines[headings..].split(String::is_empty).next().unwrap();
         assert_eq!(rows.len(), 1);
         assert!(
@@ -284,31 +364,6 @@ fn it_shows_a_low_cutoff_and_a_low_q_from_the_supplied_tables() {
     }
 }
 
-/// Checks that a word is this figure, correctly rounded to at least so many significant digits.
-fn assert_shows(word: &str, figure: f64, least_digits: usize) {
-    let digits = word.replace('.', "").trim_start_matches('0').len();
-    assert!(digits >= least_digits, "{figure} is shown as {word}");
-
-    let places = word.split_once('.').map_or(0, |(_, after)| after.len());
-    assert_eq!(word, format!("{figure:.places$}"));
-}
-
-/// Checks the rows that follow a list's heading against the library's designs.
-fn assert_shows_designs(rows: &[String], designs: &[Design]) {
-    assert!(!designs.is_empty() && rows.len() >= designs.len());
-    for (row, design) in rows.iter().zip(designs) {
-        let words: Vec<_> = row.split(' ').collect();
-        assert_shows(words[4], design.cutoff_hz, 5);
-        assert_shows(words[5], design.q, 4);
-        if design.cutoff_hz >= 100.0 {
-            assert_eq!(words[4], format!("{:.2}", design.cutoff_hz));
-        }
-        if design.q >= 0.1 {
-            assert_eq!(words[5], format!("{:.4}", design.q));
-        }
-    }
-}
-
 #[test]
 fn every_cutoff_and_q_that_it_prints_is_the_designs_own() {
     // Values are drawn evenly over all 15 decades that a table allows.
@@ -326,15 +381,12 @@ fn every_cutoff_and_q_that_it_prints_is_the_designs_own() {
             write_table(&format!("{c1}e-15 {c2}e-15")),
         ];
         let catalog = load(&tables[0], &tables[1]);
-        for (option, response) in [
-            (None, Response::LowPass),
-            (Some("--high-pass"), Response::HighPass),
-        ] {
+        for (option, response) in [("", Response::LowPass), ("--high-pass", Response::HighPass)] {
             // Every choice of parts meets these limits.
             let (tolerance, spread) = (1e300, f64::INFINITY);
             let printed = |shape| {
-                let request = ["1", shape, "1e300", "inf", "0.5"];
-                lines_from(caller().args(option).args(&tables).args(request))
+                let request = format!("1 {shape} 1e300 inf 0.5");
+                answer_lines(find_values_in(&tables, option, &request))
             };
 
             let single = Request {
@@ -368,61 +420,15 @@ fn every_cutoff_and_q_that_it_prints_is_the_designs_own() {
     }
 }
 
-fn full_disk() -> Stdio {
-    File::create("/dev/full").unwrap().into()
-}
-
-fn closed_pipe() -> Stdio {
-    let (_, writer) = io::pipe().unwrap();
-    writer.into()
-}
-
-/// Checks that a run printed nothing and failed with a one-line message, which it returns.
-fn only_message(output: Output) -> String {
-    assert_eq!(output.status.code(), Some(1), "{output:?}");
-    assert!(output.stdout.is_empty(), "{output:?}");
-
-    let said = String::from_utf8(output.stderr).unwrap();
-    assert!(said.lines().count() == 1 && said.ends_with('\n'), "{said}");
-    said
-}
-
 #[test]
 fn a_full_disk_is_reported_and_a_closed_pipe_is_not() {
     for shape in ["0.7071", "bessel:3"] {
         let args = format!("resistors-e96.txt capacitors-e12.txt 1000 {shape} 0.01 10 0.5");
-        let run = |stdout: Stdio| caller().args(args.split(' ')).stdout(stdout).output();
-        assert!(only_message(run(full_disk()).unwrap()).contains("No space left"));
+        let run = |out: Sink| caller().args(args.split(' ')).stdout(out.open()).output();
+        assert_refused(run(Sink::FullDisk).unwrap(), "No space left");
 
-        let output = run(closed_pipe()).unwrap();
+        let output = run(Sink::ClosedPipe).unwrap();
         assert_eq!((output.status.code(), output.stderr), (Some(0), vec![]));
-    }
-}
-
-/// Where a run's output, or its messages, may go.
-#[derive(Clone, Copy, Debug, PartialEq)]
-enum Sink {
-    Reader,
-    ClosedPipe,
-    FullDisk,
-    ReadOnlyFile,
-}
-
-impl Sink {
-    const ALL: [Sink; 4] = [
-        Sink::Reader,
-        Sink::ClosedPipe,
-        Sink::FullDisk,
-        Sink::ReadOnlyFile,
-    ];
-
-    fn open(self) -> Stdio {
-        match self {
-            Sink::Reader => Stdio::piped(),
-            Sink::ClosedPipe => closed_pipe(),
-            Sink::FullDisk => full_disk(),
-            Sink::ReadOnlyFile => File::open("/dev/null").unwrap().into(),
-        }
     }
 }
 
@@ -470,7 +476,7 @@ fn its_exit_code_is_right_wherever_its_output_and_its_messages_go() {
                 assert_eq!(output.stdout, usual.stdout, "{case}");
             }
             if err == Sink::Reader && is_lost {
-                only_message(output);
+                assert_refused(output, "can't write the output");
             } else if err == Sink::Reader {
                 assert_eq!(output.stderr, usual.stderr, "{case}");
             }
@@ -487,28 +493,11 @@ fn a_table_whose_name_is_not_utf8_is_refused() {
         caller().arg(path).args(rest.split(' ')).output().unwrap()
     };
 
-    assert!(only_message(run(b"widerst\xe4nde.txt")).contains("widerst"));
+    assert_refused(run(b"widerst\xe4nde.txt"), "widerst");
     assert_eq!(
         run("widerstände.txt".as_bytes()),
         find_values(&format!("resistors-e24.txt {rest}"))
     );
-}
-
-/// Runs a command line of each kind, with this word in place of each of its arguments in turn.
-fn runs_with(word: &[u8]) -> Vec<Output> {
-    let mut outputs = Vec::new();
-    for line in [
-        coarse("--source 600 ", "0.7071") + " 2",
-        coarse("--high-pass --at 2000 ", "chebyshev:3:1"),
-    ] {
-        for at in 0..line.split(' ').count() {
-            let mut args: Vec<_> = line.split(' ').map(OsStr::new).collect();
-            args[at] = OsStr::from_bytes(word);
-            outputs.push(caller().args(args).output().unwrap());
-        }
-    }
-
-    outputs
 }
 
 #[test]
@@ -523,8 +512,8 @@ fn any_argument_that_is_not_utf8_is_shown_and_refused() {
     ];
     for flaw in flaws {
         for output in runs_with(&["før".as_bytes(), flaw, b"after"].concat()) {
-            let said = only_message(output);
-            assert!(said.contains("før") && said.contains("after"), "{said}");
+            assert_refused(output.clone(), "før");
+            assert_refused(output, "after");
         }
     }
 }
@@ -541,15 +530,11 @@ fn any_other_argument_is_answered_or_refused() {
         .chain(["", &long])
     {
         for output in runs_with(word.as_bytes()) {
-            let ending = (
-                output.status.code(),
-                output.stdout.is_empty(),
-                output.stderr.is_empty(),
-            );
-            assert!(
-                matches!(ending, (Some(0), false, true) | (Some(1), true, false)),
-                "{word:.40}: {output:?}"
-            );
+            if output.status.success() {
+                assert!(!answer(output).is_empty(), "{word:.40}");
+            } else {
+                refusal(output);
+            }
         }
     }
 }

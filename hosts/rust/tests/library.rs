@@ -160,23 +160,6 @@ fn every_error(catalog: &Catalog, request: &Request, response: Response, source:
     errors
 }
 
-#[test]
-fn it_finds_what_the_textbook_does_by_trying_everything() {
-    assert_finds_what_the_textbook_does(LowPass, 0);
-}
-
-#[test]
-fn so_it_does_for_high_pass() {
-    assert_finds_what_the_textbook_does(HighPass, 0);
-}
-
-#[test]
-fn so_it_does_with_a_source() {
-    for source in [1, 600_000, 10_000_000] {
-        assert_finds_what_the_textbook_does(LowPass, source);
-    }
-}
-
 fn assert_finds_what_the_textbook_does(response: Response, source: i64) {
     let catalog = supplied_catalog("e24", "e12");
     for base in [
@@ -216,6 +199,23 @@ fn assert_finds_what_the_textbook_does(response: Response, source: i64) {
 }
 
 #[test]
+fn a_low_pass_search_finds_what_trying_everything_does() {
+    assert_finds_what_the_textbook_does(LowPass, 0);
+}
+
+#[test]
+fn a_high_pass_search_finds_what_trying_everything_does() {
+    assert_finds_what_the_textbook_does(HighPass, 0);
+}
+
+#[test]
+fn a_search_with_a_source_finds_what_trying_everything_does() {
+    for source in [1, 600_000, 10_000_000] {
+        assert_finds_what_the_textbook_does(LowPass, source);
+    }
+}
+
+#[test]
 fn threads_that_share_a_catalog_get_what_each_would_alone() {
     let catalog = supplied_catalog("e96", "e12");
     let requests: Vec<_> = (1..=8)
@@ -236,7 +236,7 @@ fn threads_that_share_a_catalog_get_what_each_would_alone() {
 }
 
 #[test]
-fn so_do_threads_with_different_sources() {
+fn threads_with_different_sources_get_what_each_would_alone() {
     let catalog = supplied_catalog("e96", "e12");
     let request = request(1e3, 0.8, 0.02, 10.0);
     let from = |source| search_from(&catalog, &request, LowPass, source);

@@ -59,38 +59,6 @@ fn q_of_5(tolerance: f64) -> Request {
     }
 }
 
-#[test]
-fn a_search_of_a_decade_box_can_be_dropped() {
-    let catalog = Arc::new(decade_box());
-    for response in [LowPass, HighPass] {
-        for tolerance in [0.01, 0.05] {
-            let catalog = catalog.clone();
-            let name = format!("{response:?} at {tolerance}");
-            assert_can_be_dropped(&name, Duration::from_secs(3), move || async move {
-                let request = q_of_5(tolerance);
-                let search = catalog.search_with_source(&request, response, 0);
-                search.await.unwrap();
-            });
-        }
-    }
-}
-
-#[test]
-#[ignore = "it takes a minute, so slow/decade_box.sh runs it"]
-fn left_to_finish_it_finds_the_best_design() {
-    let catalog = decade_box();
-    assert_can_be_dropped("to its end", Duration::MAX, move || async move {
-        let designs = catalog.search(&q_of_5(0.01)).await.unwrap();
-        let expected = Parts {
-            r1_milliohms: 159_150_000,
-            r2_milliohms: 159_160_000,
-            c1_femtofarads: 10_000_000,
-            c2_femtofarads: 100_000,
-        };
-        assert_eq!(designs[0].parts, expected);
-    });
-}
-
 /// Returns each large catalog with each way to wire a stage, and each kind of tolerance.
 fn every_setting() -> Vec<(String, Arc<Catalog>, Response, i64, f64)> {
     let mut settings = Vec::new();
@@ -111,7 +79,39 @@ fn every_setting() -> Vec<(String, Arc<Catalog>, Response, i64, f64)> {
 const A_WHILE: Duration = Duration::from_millis(40);
 
 #[test]
-fn so_can_any_search_for_a_stage() {
+fn a_search_of_a_decade_box_can_be_dropped() {
+    let catalog = Arc::new(decade_box());
+    for response in [LowPass, HighPass] {
+        for tolerance in [0.01, 0.05] {
+            let catalog = catalog.clone();
+            let name = format!("{response:?} at {tolerance}");
+            assert_can_be_dropped(&name, Duration::from_secs(3), move || async move {
+                let request = q_of_5(tolerance);
+                let search = catalog.search_with_source(&request, response, 0);
+                search.await.unwrap();
+            });
+        }
+    }
+}
+
+#[test]
+#[ignore = "it takes a minute, so slow/decade_box.sh runs it"]
+fn a_search_of_a_decade_box_that_is_left_to_finish_finds_the_best_design() {
+    let catalog = decade_box();
+    assert_can_be_dropped("to its end", Duration::MAX, move || async move {
+        let designs = catalog.search(&q_of_5(0.01)).await.unwrap();
+        let expected = Parts {
+            r1_milliohms: 159_150_000,
+            r2_milliohms: 159_160_000,
+            c1_femtofarads: 10_000_000,
+            c2_femtofarads: 100_000,
+        };
+        assert_eq!(designs[0].parts, expected);
+    });
+}
+
+#[test]
+fn any_search_for_a_stage_can_be_dropped() {
     for (name, catalog, response, source, tolerance) in every_setting() {
         let ordinary = Request {
             max_results: 100,
@@ -141,7 +141,7 @@ fn so_can_any_search_for_a_stage() {
 }
 
 #[test]
-fn so_can_any_search_for_a_whole_filter() {
+fn any_search_for_a_whole_filter_can_be_dropped() {
     for (name, catalog, response, source, tolerance) in every_setting() {
         // These begin with a first-order stage, and with a second-order one.
         for order in [3, 10] {
