@@ -194,6 +194,56 @@ fn it_prints_high_pass_designs() {
 }
 
 #[test]
+fn a_limit_on_gain_sensitivity_changes_the_best_high_pass_design() {
+    let args = "--high-pass resistors-e24.txt capacitors-e12.txt 80 0.7071 0.01 10 0.5";
+    assert!(lines_of(args)[1].starts_with("1.8k 3.9k 1u 560n "));
+
+    let lines = lines_of(&format!("{args} 0.6"));
+    assert_eq!(lines.len(), 6);
+    assert_eq!(
+        lines[1],
+        "5.1k 20k 470n 82n 80.272 0.7043 0.739% -0.500 0.500 -0.351 0.351 0.583"
+    );
+}
+
+#[test]
+fn an_even_chebyshev_high_pass_has_gains_above_0_db() {
+    let lines = lines_of(
+        "--high-pass --at 54 --at 130 resistors-e24.txt capacitors-e12.txt \
+         50 chebyshev:4:2 0.03 100 0.5",
+    );
+    let blocks: Vec<_> = lines.split(String::is_empty).collect();
+    assert!(blocks[0][2].starts_with("8.2k 39k 150n 47n "));
+    assert!(blocks[1][2].starts_with("7.5k 680k 56n 33n "));
+    assert_eq!(
+        blocks[2][1..],
+        [
+            "Gain at 54 Hz: 2.033 dB (ideal 1.999)",
+            "Gain at 130 Hz: 2.005 dB (ideal 2.000)",
+            "Half power: 47.50920 Hz",
+            "Deviation: 0.075 dB",
+        ]
+    );
+}
+
+#[test]
+fn a_first_order_filter_lists_only_the_pairs_that_are_within_the_tolerance() {
+    let lines =
+        lines_of("--high-pass --at 0.05 resistors-e24.txt capacitors-e6.txt 0.5 bessel:1 0.05 1 0");
+    let blocks: Vec<_> = lines.split(String::is_empty).collect();
+    assert_eq!(
+        blocks[0][2..],
+        [
+            "470k 680n 0.4979817 -0.404%",
+            "680k 470n 0.4979817 -0.404%",
+            "330k 1u 0.4822877 -3.542%",
+            "1M 330n 0.4822877 -3.542%",
+        ]
+    );
+    assert_eq!(blocks[1][1], "Gain at 0.05 Hz: -20.008 dB (ideal -20.043)");
+}
+
+#[test]
 fn it_prints_a_high_pass_filters_gains_in_the_order_asked() {
     let lines = lines_of(
         "--at 2000 --high-pass --at 500 resistors-e24.txt capacitors-e12.txt \
@@ -244,8 +294,24 @@ fn it_shows_the_usage_for_a_command_line_that_has_the_wrong_form() {
         coarse("", "chebyshev:4"),
         coarse("", "elliptic:4"),
         coarse("--at 50 ", "0.7071"),
+        "resistors-e96.txt capacitors-e12.txt 1000 0.7071 0.01 10 0.5 --source 600".to_string(),
     ] {
         assert!(refusal(find_values(&args)).starts_with("usage: "), "{args}");
+    }
+
+    assert!(refusal(caller().output().unwrap()).starts_with("usage: "));
+}
+
+#[test]
+fn a_bad_number_is_reported_before_a_missing_table_and_a_bad_request_after() {
+    let missing = "gone.txt: no such file or folder\n";
+    for (options, request, message) in [
+        ("", "1k 0.7071 0.01", "\"1k\" isn't a number\n"),
+        ("", "1000 0.7071 -1", missing),
+        ("--at 50 ", "1000 0.7071 0.01", missing),
+    ] {
+        let args = format!("{options}gone.txt capacitors-e12.txt {request} 10 0.5");
+        assert_eq!(refusal(find_values(&args)), message);
     }
 }
 
@@ -262,6 +328,29 @@ fn it_allows_for_a_source() {
     );
     assert!(lines[2].starts_with("1.96k 47n 1322.764 "));
     assert!(lines.contains(&"Gain at 2000 Hz: -12.011 dB (ideal -12.000)".to_string()));
+}
+
+#[test]
+fn a_whole_filter_from_a_source_may_have_the_larger_resistor_first() {
+    let lines = lines_of(
+        "--source 600 --at 2000 resistors-e96.txt capacitors-e12.txt \
+         1000 butterworth:2 0.01 10 0.5",
+    );
+    let blocks: Vec<_> = lines.split(String::is_empty).collect();
+    assert!(blocks[0][2].starts_with("21k 11.5k 15n 6.8n "));
+    assert_eq!(blocks[1][1], "Gain at 2000 Hz: -12.306 dB (ideal -12.304)");
+    assert_eq!(blocks[1][2], "Half power: 999.9959 Hz");
+}
+
+#[test]
+fn of_two_sources_the_later_counts() {
+    let request = "resistors-e96.txt capacitors-e12.txt 1000 0.7071 0.01 10 0.5";
+    let printed = |options| answer(find_values(&format!("{options} {request}")));
+    assert_eq!(printed("--source 50 --source 600"), printed("--source 600"));
+    assert_eq!(
+        printed("--source 600 --source 0 --high-pass"),
+        printed("--high-pass")
+    );
 }
 
 #[test]
@@ -346,6 +435,14 @@ fn it_shows_a_cutoff_of_a_few_millihertz() {
             "{rows:?}"
         );
     }
+}
+
+#[test]
+fn it_shows_the_largest_parts_and_their_cutoff() {
+    let tables = [write_table("1000G"), write_table("1")];
+    let lines = answer_lines(find_values_in(&tables, "", "1.6e-13 0.5 0.01 1 0.5"));
+    assert_eq!(lines.len(), 2);
+    assert!(lines[1].starts_with("1000G 1000G 1000m 1000m 0.00000000000015915 0.5000 0.528% "));
 }
 
 #[test]

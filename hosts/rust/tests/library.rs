@@ -216,6 +216,28 @@ fn a_search_with_a_source_finds_what_trying_everything_does() {
 }
 
 #[test]
+fn a_list_with_room_for_every_design_begins_as_a_short_one_does() {
+    let catalog = supplied_catalog("e96", "e12");
+    let [short, all] = [5, 1_000_000].map(|max_results| {
+        let request = Request {
+            max_results,
+            ..request(1e3, 0.7071, 0.01, 10.0)
+        };
+        search(&catalog, &request, LowPass)
+    });
+    assert_eq!(all.len(), 487);
+    assert_eq!(all[..5], short);
+
+    let last = Parts {
+        r1_milliohms: 169_000_000,
+        r2_milliohms: 665_000_000,
+        c1_femtofarads: 820_000,
+        c2_femtofarads: 270_000,
+    };
+    assert_eq!(all[486].parts, last);
+}
+
+#[test]
 fn threads_that_share_a_catalog_get_what_each_would_alone() {
     let catalog = supplied_catalog("e96", "e12");
     let requests: Vec<_> = (1..=8)
