@@ -5,10 +5,12 @@ must only panic explicitly
 import io
 import system
 
+import ./src/answer { are_the_best, leads_with_the_best }
+import ./src/cancel { Canceled, may_go_on }
 import ./src/circuit { Response, Setup, Source, high_pass, low_pass }
 import ./src/design { Design, Request }
 import ./src/filter { Filter, FilterRequest, are_figures_of, are_stages_for, is_unmet }
-import ./src/search { Canceled, are_the_best, leads_with_the_best }
+import ./src/search
 import ./src/series { Component, Flaw, Series, Value, is_table, lists }
 
 // Why the tables couldn't be loaded.
@@ -101,7 +103,7 @@ export fn Catalog.search(self, request: Request) waits -> List<Design> fails Can
   }
 
   // A search only fails if it's canceled.
-  claim succeeds or search.may_go_on returned false
+  claim succeeds or may_go_on returned false
 
   search.best_designs(@resistors, @capacitors, request, low_pass)
 }
@@ -116,7 +118,7 @@ export fn Catalog.search_high_pass(self, request: Request) waits -> List<Design>
     leads_with_the_best(result, @resistors, @capacitors, request, high_pass)
   }
 
-  claim succeeds or search.may_go_on returned false
+  claim succeeds or may_go_on returned false
 
   search.best_designs(@resistors, @capacitors, request, high_pass)
 }
@@ -142,7 +144,7 @@ export fn Catalog.search_with_source(
     leads_with_the_best(result, @resistors, @capacitors, request, setup)
   }
 
-  claim succeeds or search.may_go_on returned false
+  claim succeeds or may_go_on returned false
 
   source = source_milliohms
   search.best_designs(@resistors, @capacitors, request, Setup { response, source })
@@ -166,7 +168,7 @@ export fn Catalog.search_filter(self, request: FilterRequest) waits -> Filter fa
     are_figures_of(figures, result.stages, ideal, request)
   }
 
-  claim succeeds or search.may_go_on returned false
+  claim succeeds or may_go_on returned false
 
   filter.best_filter(@resistors, @capacitors, request, 0)
 }
@@ -196,7 +198,7 @@ export fn Catalog.search_filter_with_source(
     are_figures_of(figures, result.stages, ideal, request)
   }
 
-  claim succeeds or search.may_go_on returned false
+  claim succeeds or may_go_on returned false
 
   filter.best_filter(@resistors, @capacitors, request, source_milliohms)
 }

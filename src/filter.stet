@@ -1,11 +1,13 @@
 // Designs a whole filter, by searching for each of its stages.
 
+import ./answer { are_the_best }
+import ./cancel { Canceled, may_go_on }
 import ./cascade { Section, deviation_db, gain_db, half_power }
 import ./circuit { Response, Setup, Source, without_noise }
 import ./design { Design, Request, ResultLimit, SensitivityLimit, SpreadLimit, Target, Tolerance }
 import ./family { Family, Order }
 import ./first_order { Pair, PairRequest, are_the_best_pairs, best_pairs }
-import ./search { Canceled, are_the_best, best_designs }
+import ./search { best_designs }
 import ./series { Series, Value }
 
 pub type Frequency = F64 where 0.001 <= it <= 1e9, "must be from 0.001 Hz to 1 GHz"
@@ -221,7 +223,7 @@ pub fn best_filter(
     are_figures_of(figures, result.stages, sections, request)
   }
 
-  claim succeeds or search.may_go_on returned false
+  claim succeeds or may_go_on returned false
 
   ideal = request.family.sections(request.order)
   var stages = List<Stage>()
@@ -249,7 +251,7 @@ fn best_stage(
     lists_the_best(result, resistors, capacitors, request, source)
   }
 
-  claim succeeds or search.may_go_on returned false
+  claim succeeds or may_go_on returned false
 
   match section {
     :first_order(frequency) => {

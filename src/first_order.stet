@@ -2,10 +2,10 @@
 
 part proofs/first_order
 
+import ./cancel { Canceled, may_go_on }
 import ./circuit { Source, first_order_hz }
 import ./design { ResultLimit, Target, Tolerance }
-import ./search { Canceled, all_ascend, is_before, may_go_on }
-import ./series { Series, Value }
+import ./series { Series, Value, all_ascend, is_before }
 
 // The first-order stage that's wanted. Spread and sensitivity don't limit one.
 pub data PairRequest {

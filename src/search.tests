@@ -1,4 +1,5 @@
 import random
+import tasks
 
 import ./circuit { Source, high_pass, low_pass }
 

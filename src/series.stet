@@ -9,6 +9,18 @@ pub type Value = Int where 1 <= it <= 1_000_000_000_000_000
 // Values in ascending order, with no repeats.
 pub type Series = List<Value> where every i in 1..it.size { it[i - 1] < it[i] }
 
+// A series only says that each value is below the next. This gives that for any two.
+pub proof fn all_ascend(values: Series) {
+  claim every j in 0..values.size {
+    every i in 0..j { values[i] < values[j] }
+  }
+}
+
+// Whether a value comes before this position in a series. All of them come before its end.
+pub spec fn is_before(value: Value, values: [Value], at: Int) -> Bool {
+  at >= values.size or (at >= 0 and value < values[at])
+}
+
 pub fn in_order(take values: List<Value>) -> Series {
   claim every value: Value { result.has(value) == (old values).has(value) }
 

@@ -2,12 +2,6 @@
 
 part of search
 
-pub proof fn all_ascend(values: Series) {
-  claim every j in 0..values.size {
-    every i in 0..j { values[i] < values[j] }
-  }
-}
-
 // Whether both have the same capacitors, and neither of the first's resistors is the larger.
 spec fn is_no_larger(a: Parts, b: Parts) -> Bool {
   a.r1_milliohms <= b.r1_milliohms
@@ -119,11 +113,6 @@ spec fn is_answer(
         is_kept_or_outdone(design, designs, request.max_results)
       }
     }
-}
-
-// Whether a value comes before this position in a series. All of them come before its end.
-pub spec fn is_before(value: Value, values: [Value], at: Int) -> Bool {
-  at >= values.size or (at >= 0 and value < values[at])
 }
 
 spec fn is_merged(
