@@ -1,4 +1,16 @@
 // Searches the combinations of values, skipping only those that can't be among the best.
+//
+// The work is divided up like this:
+// - A round takes one C1, with each C2 that may go with it. Rounds run one after another.
+// - A batch takes as many of a round's C2s as there's memory for. Batches run one after another
+//   too. What each finds is merged into the main shortlist, whose bar narrows the search in the
+//   next.
+// - A branch takes one C2 of a batch, and tries the resistors with a shortlist of its own. A try is
+//   one choice of all four parts.
+// - A turn runs a batch's unfinished branches in parallel, after a check for a cancel. With a fine
+//   table, even one branch can take minutes, so a batch may need many turns.
+// - A share is the part of a turn's tries that one branch gets. The branch then pauses until the
+//   next turn.
 
 part proofs/search
 
@@ -11,16 +23,19 @@ import ./shortlist {
   Shortlist, bar_is_fair, has_no_repeats, is_best_first, is_kept_or_outdone, is_ranked,
 }
 
-// Each C2 of a batch may fill a list of its own, and these are all held until they're merged. So a
-// batch has room for about 100,000 designs, or 11 MB, unless that would leave too few to share out.
+// Each branch may fill its shortlist, and these are all held until they're merged. So a batch has
+// room for about 100,000 designs, or 11 MB, unless that would leave too few branches for the cores.
 fn batch_size(request: Request) -> Size { max(100_000 / request.max_results, 8) }
 
-// About how many choices of parts are tried between two checks for a cancel. On four cores that
-// takes a few milliseconds, or a quarter of a second if every choice is differentiated and ranked.
+// A turn is sized for this many cores, as the limit on a poll's time is. It doesn't limit how many
+// are used.
+const assumed_cores = 4
+
+// On those cores a turn takes a few milliseconds, or a quarter of a second if every try is
+// differentiated and ranked.
 const usual_tries_per_turn = 2_000_000
 
-// There's a round for each C1, which tries the values of C2 in parallel, a batch at a time. What
-// one batch finds narrows the search in the next.
+// Runs every round, a batch at a time.
 pub fn best_designs(
   resistors: Series,
   capacitors: Series,
@@ -106,21 +121,21 @@ fn partners_of(c1: Value, capacitors: Series, request: Request, setup: Setup) ->
   )
 }
 
-// The search with one pair of capacitors, which can pause and go on. Its positions are in the
+// The search with one pair of capacitors, which can pause and go on. It takes each R1 from the
+// smallest up, and for each of those takes R2 from the largest down. Its positions are in the
 // series of resistors.
 type Branch {
   c2: Value,
   shortlist: Shortlist,
   // The R1 that it's trying. This is the size of the series once the branch is finished.
-  start: Size,
+  r1_at: Size,
   // The values of R2 from here on are done with, for that R1.
-  done_from: Size,
-  // The values of R2 from here on are too large for any R1 that's left.
-  end: Size,
+  r2_done_from: Size,
+  // The values of R2 from here on are too large for that R1, and for every later one.
+  r2_end: Size,
 }
 
-// Returns a finished branch for each C2. With a fine table, even one can take minutes. So they run
-// in turns, and share out each turn's tries.
+// Runs turns until each C2's branch is finished, and returns the branches.
 fn search_batch(
   resistors: Series,
   c1: Value,
@@ -145,22 +160,22 @@ fn search_batch(
   var branches = batch.map(c2 => {
     Branch {
       c2,
-      shortlist: main.branch(),
-      start: 0,
-      done_from: resistors.size,
-      end: resistors.size,
+      shortlist: main.empty_copy(),
+      r1_at: 0,
+      r2_done_from: resistors.size,
+      r2_end: resistors.size,
     }
   })
 
   loop {
     invariant are_on_track(branches, resistors, c1, batch, request, setup, main.bar)
 
-    unfinished = branches.count(branch => branch.start < resistors.size)
+    unfinished = branches.count(branch => branch.r1_at < resistors.size)
     if unfinished == 0 { return branches }
     if not may_go_on() { fail Canceled {} }
 
     // A branch runs on just one core, so it mustn't get more than one core's part of the turn.
-    share = tries_per_turn / max(unfinished, 4)
+    share = tries_per_turn / max(unfinished, assumed_cores)
     branches.parallel_each((_, edit branch) => {
       branch.advance(resistors, c1, request, setup, share)
     })
@@ -182,30 +197,30 @@ fn Branch.advance(
   claim is_on_track(self, resistors, c1, request, setup)
   claim @c2 == old @c2 and identical(@shortlist.first_bar, old @shortlist.first_bar)
 
-  if @start == resistors.size { return }
+  if @r1_at == resistors.size { return }
 
   // The cutoff falls as either resistor grows. So the values of R2 that are near enough to the
   // target form a run, whose end only moves down as R1 moves up.
   proof all_ascend(resistors)
   c2 = @c2
-  var done_from = @done_from, end = @end, tries = 0
-  for start in @start..resistors.size {
+  var r2_done_from = @r2_done_from, r2_end = @r2_end, tries = 0
+  for r1_at in @r1_at..resistors.size {
     invariant identical(@shortlist.first_bar, old @shortlist.first_bar)
-    invariant has_tried(@shortlist, resistors, c1, c2, request, setup, start, done_from, end)
+    invariant has_tried(@shortlist, resistors, c1, c2, request, setup, r1_at, r2_done_from, r2_end)
 
     // R2 may be smaller than R1 wherever swapping them makes a different filter.
-    lowest = if setup.response is :high_pass or setup.source > 0 { 0 } else { start }
-    if lowest >= end { break }
+    lowest = if setup.response is :high_pass or setup.source > 0 { 0 } else { r1_at }
+    if lowest >= r2_end { break }
 
-    r1 = resistors[start]
-    for at in reverse lowest..done_from {
+    r1 = resistors[r1_at]
+    for r2_at in reverse lowest..r2_done_from {
       invariant identical(@shortlist.first_bar, old @shortlist.first_bar)
-      invariant has_tried(@shortlist, resistors, c1, c2, request, setup, start, at, end)
+      invariant has_tried(@shortlist, resistors, c1, c2, request, setup, r1_at, r2_at, r2_end)
 
       tries += 1
       parts = Parts {
         r1_milliohms: r1,
-        r2_milliohms: resistors[at],
+        r2_milliohms: resistors[r2_at],
         c1_femtofarads: c1,
         c2_femtofarads: c2,
       }
@@ -216,25 +231,25 @@ fn Branch.advance(
       if cutoff_error > reach { break }
 
       if cutoff_error < -reach {
-        end = at
+        r2_end = r2_at
       } else if request.combined_error(parts, setup) <= error_limit(request, @shortlist.bar) {
         if request.judge(parts, setup) is some(design) { @shortlist.offer(design) }
       }
 
       // A pause needs this, just as the next try does.
-      prove has_tried(@shortlist, resistors, c1, c2, request, setup, start, at, end)
+      prove has_tried(@shortlist, resistors, c1, c2, request, setup, r1_at, r2_at, r2_end)
 
       // At the top of the loop, this test would make an ordinary search 10% slower.
       if tries > share {
-        (@start, @done_from, @end) = (start, at, end)
+        (@r1_at, @r2_done_from, @r2_end) = (r1_at, r2_at, r2_end)
         return
       }
     }
 
-    done_from = end
+    r2_done_from = r2_end
   }
 
-  @start = resistors.size
+  @r1_at = resistors.size
   @shortlist.trim()
 }
 

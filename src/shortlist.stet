@@ -10,7 +10,7 @@ pub type Shortlist {
   pub readonly designs: List<Design> = [],
   // A design whose combined error is above this can't be among the best.
   pub readonly bar: F64 = F64.infinity(),
-  // The bar that a branch began with. What's above it is left for the main list to answer for.
+  // The bar that it began with. What's above that is left to the list that it's a copy of.
   pub readonly first_bar: ProofOnly<F64> = proof_only(F64.infinity()),
 }
   claim every design in @designs { not design.combined_error.is_nan() }
@@ -75,8 +75,8 @@ pub proof fn bar_is_fair(shortlist: Shortlist) {
 
 pub fn Shortlist.new(room: ResultLimit) -> Shortlist { Shortlist { room } }
 
-// Returns an empty list with the same bar, for a thread to fill and hand back.
-pub fn Shortlist.branch(self) -> Shortlist {
+// Returns an empty list with the same room and bar, to be filled apart and then merged back.
+pub fn Shortlist.empty_copy(self) -> Shortlist {
   Shortlist { room: @room, bar: @bar, first_bar: proof_only(@bar) }
 }
 
@@ -109,7 +109,7 @@ pub fn Shortlist.offer(edit self, design: Design) {
   if @designs.size / 2 >= @room { @trim() }
 }
 
-// Offers each of the designs that a branch found.
+// Offers each of the designs that an empty copy was filled with.
 pub fn Shortlist.merge(edit self, found: [Design]) {
   spec are_new = has_no_repeats(old @designs)
     and has_no_repeats(found)

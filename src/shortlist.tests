@@ -22,13 +22,13 @@ test "it keeps what sorting every offer would" (room: Few, offers: List<(Few, Fe
   expect shortlist.best_first() == best
 }
 
-test "a branch starts empty, and takes only what could still be among the best" {
+test "an empty copy keeps the bar, and takes only what could still be among the best" {
   var shortlist = Shortlist.new(2)
   for error in [4, 1, 3, 2] { shortlist.offer(design_of(error, 2)) }
 
-  var branch = shortlist.branch()
-  for error in [3, 2] { branch.offer(design_of(error, 1)) }
-  expect branch.best_first() == [design_of(2, 1)]
+  var other = shortlist.empty_copy()
+  for error in [3, 2] { other.offer(design_of(error, 1)) }
+  expect other.best_first() == [design_of(2, 1)]
 }
 
 test "there's room for any number" {

@@ -151,14 +151,14 @@ spec fn has_merged(
     }
 }
 
-spec fn is_passed(parts: Parts, resistors: [Value], start: Int, at: Int) -> Bool {
-  is_before(parts.r1_milliohms, resistors, start)
-    or (is_before(parts.r1_milliohms, resistors, start + 1)
-      and not is_before(parts.r2_milliohms, resistors, at))
+spec fn is_passed(parts: Parts, resistors: [Value], r1_at: Int, r2_at: Int) -> Bool {
+  is_before(parts.r1_milliohms, resistors, r1_at)
+    or (is_before(parts.r1_milliohms, resistors, r1_at + 1)
+      and not is_before(parts.r2_milliohms, resistors, r2_at))
 }
 
-// A branch, after `start` values of R1, and then the values of R2 down to `at`. Those from `end`
-// on are too large for any R1 that's left.
+// A branch, after `r1_at` values of R1, and then the values of R2 down to `r2_at`. Those from
+// `r2_end` on are too large for any R1 that's left.
 spec fn has_tried(
   shortlist: Shortlist,
   resistors: [Value],
@@ -166,21 +166,21 @@ spec fn has_tried(
   c2: Value,
   request: Request,
   setup: Setup,
-  start: Int,
-  at: Int,
-  end: Int,
+  r1_at: Int,
+  r2_at: Int,
+  r2_end: Int,
 ) -> Bool {
   shortlist.room == request.max_results
     and has_no_repeats(shortlist.designs)
     and (every kept in shortlist.designs {
       qualifies_with(kept, resistors, c1, c2, request, setup)
-        and is_passed(kept.parts, resistors, start, at)
+        and is_passed(kept.parts, resistors, r1_at, r2_at)
     })
     and every design: Design {
       if qualifies_with(design, resistors, c1, c2, request, setup)
           and not shortlist.accounts_for(design) {
-        not is_passed(design.parts, resistors, start, at)
-          and is_before(design.parts.r2_milliohms, resistors, end)
+        not is_passed(design.parts, resistors, r1_at, r2_at)
+          and is_before(design.parts.r2_milliohms, resistors, r2_end)
       }
     }
 }
@@ -193,11 +193,11 @@ spec fn is_on_track(
   request: Request,
   setup: Setup,
 ) -> Bool {
-  Branch { c2, shortlist, start, done_from, end } = branch
-  start <= resistors.size
-    and done_from <= resistors.size
-    and end <= resistors.size
-    and has_tried(shortlist, resistors, c1, c2, request, setup, start, done_from, end)
+  Branch { c2, shortlist, r1_at, r2_done_from, r2_end } = branch
+  r1_at <= resistors.size
+    and r2_done_from <= resistors.size
+    and r2_end <= resistors.size
+    and has_tried(shortlist, resistors, c1, c2, request, setup, r1_at, r2_done_from, r2_end)
 }
 
 // Whether there's such a branch for each C2, and they all began with this bar.
