@@ -154,9 +154,10 @@ export fn Catalog.search_with_source(
 // the figures of the filter that's built from each stage's first design.
 export fn Catalog.search_filter(self, request: FilterRequest) waits -> Filter fails Canceled {
   spec ideal = request.family.sections(request.order)
+  spec setup = Setup { response: request.response, source: 0 }
 
   claim if succeeds {
-    are_stages_for(result.stages, ideal, @resistors, @capacitors, request, 0)
+    are_stages_for(result.stages, ideal, @resistors, @capacitors, request, setup)
   }
 
   // I'm given figures just when I can build the filter, and they're those of what I'd build.
@@ -170,7 +171,7 @@ export fn Catalog.search_filter(self, request: FilterRequest) waits -> Filter fa
 
   claim succeeds or may_go_on returned false
 
-  filter.best_filter(@resistors, @capacitors, request, 0)
+  filter.best_filter(@resistors, @capacitors, request, Setup.with_perfect_source(request.response))
 }
 
 // Returns a whole filter as `search_filter` does, for a source that has this resistance. It drives
@@ -184,9 +185,10 @@ export fn Catalog.search_filter_with_source(
     "high-pass doesn't take a source resistance, so it must be 0"
 
   spec ideal = request.family.sections(request.order)
+  spec setup = Setup { response: request.response, source: source_milliohms }
 
   claim if succeeds {
-    are_stages_for(result.stages, ideal, @resistors, @capacitors, request, source_milliohms)
+    are_stages_for(result.stages, ideal, @resistors, @capacitors, request, setup)
   }
 
   // I'm given figures just when I can build the filter, and they're those of what I'd build.
@@ -200,7 +202,8 @@ export fn Catalog.search_filter_with_source(
 
   claim succeeds or may_go_on returned false
 
-  filter.best_filter(@resistors, @capacitors, request, source_milliohms)
+  (response, source) = (request.response, source_milliohms)
+  filter.best_filter(@resistors, @capacitors, request, Setup { response, source })
 }
 
 fn load_values(paths: [Text], component: Component) -> Series fails LoadError {

@@ -22,7 +22,12 @@ pub type Response = low_pass | high_pass
 pub type Source = Int where 0 <= it <= 1_000_000_000, "must be from 0 to 1 MΩ"
 
 // How a stage's parts are wired and driven. The high-pass equations are only for a perfect source.
+//
+// It's a record for speed, though the rule would suit a choice of two cases. The search reads it at
+// every try, and no test guards that speed, so time a search before you change its shape.
 pub data Setup { response: Response, source: Source } where response is :low_pass or source == 0
+
+pub fn Setup.with_perfect_source(response: Response) -> Setup { Setup { response, source: 0 } }
 
 // These have a perfect source.
 pub const low_pass = Setup { response: :low_pass, source: 0 }

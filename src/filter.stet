@@ -3,7 +3,7 @@
 import ./answer { are_the_best }
 import ./cancel { Canceled, may_go_on }
 import ./cascade { Section, deviation_db, gain_db, half_power }
-import ./circuit { Response, Setup, Source, without_noise }
+import ./circuit { Response, Setup, without_noise }
 import ./design { Design, Request, ResultLimit, SensitivityLimit, SpreadLimit, Target, Tolerance }
 import ./family { Family, Order }
 import ./first_order { Pair, PairRequest, are_the_best_pairs, best_pairs }
@@ -87,23 +87,21 @@ spec fn aims_at(stage: Stage, section: Section, request: FilterRequest) -> Bool 
   }
 }
 
-// Whether a stage lists what a single search for its targets has to, from this source.
+// Whether a stage lists what a single search for its targets has to, with this setup.
 spec fn lists_the_best(
   stage: Stage,
   resistors: [Value],
   capacitors: [Value],
   request: FilterRequest,
-  source: Source,
+  setup: Setup,
 ) -> Bool {
-  require request.response is :low_pass or source == 0
-
   match stage {
     :first_order(target_hz, pairs) => {
       single = PairRequest {
         frequency_hz: target_hz,
         tolerance: request.tolerance,
         max_results: request.max_results,
-        source,
+        source: setup.source,
       }
 
       are_the_best_pairs(pairs, resistors, capacitors, single)
@@ -119,24 +117,21 @@ spec fn lists_the_best(
         max_results: request.max_results,
       }
 
-      setup = Setup { response: request.response, source }
       are_the_best(designs, resistors, capacitors, single, setup)
     }
   }
 }
 
 // Whether there's a stage for each of the sections, in order, and each lists the best parts for it.
-// The source drives only the first.
+// The setup is the first stage's, and its source drives no other.
 pub spec fn are_stages_for(
   stages: [Stage],
   sections: [Section],
   resistors: [Value],
   capacitors: [Value],
   request: FilterRequest,
-  source: Source,
+  setup: Setup,
 ) -> Bool {
-  require request.response is :low_pass or source == 0
-
   stages.size == sections.size and every at in 0..stages.size {
     aims_at(stages[at], sections[at], request)
       and lists_the_best(
@@ -144,7 +139,7 @@ pub spec fn are_stages_for(
         resistors,
         capacitors,
         request,
-        if at == 0 { source } else { 0 },
+        if at == 0 { setup } else { Setup { ..setup, source: 0 } },
       )
   }
 }
@@ -201,18 +196,19 @@ pub spec fn are_figures_of(
   }
 }
 
+// The setup is that of the filter as a whole, and so of its first stage.
 pub fn best_filter(
   resistors: Series,
   capacitors: Series,
   request: FilterRequest,
-  source: Source,
+  setup: Setup,
 ) -> Filter fails Canceled {
-  proved require request.response is :low_pass or source == 0
+  proved require setup.response == request.response
 
   spec sections = request.family.sections(request.order)
 
   claim if succeeds {
-    are_stages_for(result.stages, sections, resistors, capacitors, request, source)
+    are_stages_for(result.stages, sections, resistors, capacitors, request, setup)
   }
 
   claim if succeeds {
@@ -229,8 +225,8 @@ pub fn best_filter(
   var stages = List<Stage>()
   for at, section in ideal {
     // Each later stage follows a buffer, which is a perfect source.
-    driver = if at == 0 { source } else { 0 }
-    stages.push(best_stage(section, resistors, capacitors, request, driver))
+    stage_setup = if at == 0 { setup } else { Setup.with_perfect_source(setup.response) }
+    stages.push(best_stage(section, resistors, capacitors, request, stage_setup))
   }
 
   figures = figures_of(stages, ideal, request)
@@ -242,13 +238,11 @@ fn best_stage(
   resistors: Series,
   capacitors: Series,
   request: FilterRequest,
-  source: Source,
+  setup: Setup,
 ) -> Stage fails Canceled {
-  proved require request.response is :low_pass or source == 0
-
   claim if succeeds { aims_at(result, section, request) }
   claim if succeeds {
-    lists_the_best(result, resistors, capacitors, request, source)
+    lists_the_best(result, resistors, capacitors, request, setup)
   }
 
   claim succeeds or may_go_on returned false
@@ -259,7 +253,7 @@ fn best_stage(
         frequency_hz: target(request.hertz(frequency)),
         tolerance: request.tolerance,
         max_results: request.max_results,
-        source,
+        source: setup.source,
       }
 
       :first_order(single.frequency_hz, best_pairs(resistors, capacitors, single))
@@ -275,7 +269,6 @@ fn best_stage(
         max_results: request.max_results,
       }
 
-      setup = Setup { response: request.response, source }
       designs = best_designs(resistors, capacitors, single, setup)
       :second_order(single.cutoff_hz, single.q, without_noise(4.0 * single.q * single.q), designs)
     }

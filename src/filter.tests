@@ -1,6 +1,6 @@
 import tasks
 
-import ./circuit { Parts }
+import ./circuit { Parts, Source }
 
 const tables = embed "../tables/"
 
@@ -15,7 +15,7 @@ fn filter_from(resistors: Str, request: FilterRequest, source: Source = 0) -> Fi
     supplied("resistors-{resistors}.txt", :resistor),
     supplied("capacitors-e12.txt", :capacitor),
     request,
-    source,
+    Setup { response: request.response, source },
   )
 }
 
@@ -237,7 +237,8 @@ test "any parts give figures that are numbers, however far they are from the tar
   }
 
   source = if request.response is :low_pass { each(0, any_source) } else { 0 }
-  found = best_filter(series.in_order(rs), series.in_order(cs), request, source)
+  setup = Setup { response: request.response, source }
+  found = best_filter(series.in_order(rs), series.in_order(cs), request, setup)
   figures = found.figures else panic("any parts will do")
   expect figures.half_power_hz > 0.0 and figures.half_power_hz.is_finite()
   expect figures.deviation_db.is_finite()
