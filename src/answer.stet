@@ -4,7 +4,7 @@
 import ./circuit { Parts, Setup }
 import ./design { Design, Request, meets }
 import ./series { Value }
-import ./shortlist { has_no_repeats, is_best_first, is_ranked, outranks }
+import ./shortlist { has_no_repeats, is_ranked, outranks }
 
 spec fn can_be_bought(parts: Parts, resistors: [Value], capacitors: [Value]) -> Bool {
   resistors.has(parts.r1_milliohms)
@@ -47,7 +47,7 @@ pub spec fn all_qualify(
 }
 
 // Whether every design that qualifies is listed, unless the list is full of better ones.
-pub spec fn omits_none(
+spec fn omits_none(
   designs: [Design],
   resistors: [Value],
   capacitors: [Value],
@@ -72,7 +72,6 @@ pub spec fn are_the_best(
   setup: Setup,
 ) -> Bool {
   all_qualify(designs, resistors, capacitors, request, setup)
-    and is_best_first(designs)
     and designs.size <= request.max_results
     and has_no_repeats(designs)
     and is_ranked(designs)

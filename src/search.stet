@@ -14,14 +14,12 @@
 
 part proofs/search
 
-import ./answer { all_qualify, omits_none, qualifies }
+import ./answer { all_qualify, are_the_best, qualifies }
 import ./cancel { Canceled, may_go_on }
 import ./circuit { Parts, Setup, cutoff_falls, fixed_sensitivity }
 import ./design { Design, Request, meets }
 import ./series { Series, Value, all_ascend, is_before }
-import ./shortlist {
-  Shortlist, bar_is_fair, has_no_repeats, is_best_first, is_kept_or_outdone, is_ranked,
-}
+import ./shortlist { Shortlist, bar_is_fair, has_no_repeats, is_kept_or_outdone }
 
 // Each branch may fill its shortlist, and these are all held until they're merged. So a batch has
 // room for about 100,000 designs, or 11 MB, unless that would leave too few branches for the cores.
@@ -43,11 +41,7 @@ pub fn best_designs(
   setup: Setup,
   tries_per_turn: Size = usual_tries_per_turn,
 ) -> List<Design> fails Canceled {
-  claim if succeeds { all_qualify(result, resistors, capacitors, request, setup) }
-
-  claim if succeeds { is_best_first(result) and result.size <= request.max_results }
-  claim if succeeds { has_no_repeats(result) and is_ranked(result) }
-  claim if succeeds { omits_none(result, resistors, capacitors, request, setup) }
+  claim if succeeds { are_the_best(result, resistors, capacitors, request, setup) }
   claim succeeds or may_go_on returned false
 
   // Every design would be rejected, and with no finds to narrow it, the search could take minutes.

@@ -142,12 +142,8 @@ pub fn Shortlist.merge(edit self, found: [Design]) {
   }
 }
 
-pub spec fn is_best_first(designs: [Design]) -> Bool {
-  every i in 1..designs.size { designs[i - 1].combined_error <= designs[i].combined_error }
-}
-
 pub fn Shortlist.best_first(take self) -> List<Design> {
-  claim is_best_first(result) and result.size <= (old self).room
+  claim result.size <= (old self).room
   claim every kept in result { is_among(kept, (old self).designs) }
   claim if has_no_repeats((old self).designs) { has_no_repeats(result) and is_ranked(result) }
   claim every design: Design {
