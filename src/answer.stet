@@ -3,8 +3,8 @@
 
 import ./circuit { Parts, Setup }
 import ./design { Design, Request, meets }
+import ./ranking { has_no_repeats, is_ranked }
 import ./series { Value }
-import ./shortlist { has_no_repeats, is_ranked, outranks }
 
 spec fn can_be_bought(parts: Parts, resistors: [Value], capacitors: [Value]) -> Bool {
   resistors.has(parts.r1_milliohms)
@@ -58,7 +58,7 @@ spec fn omits_none(
     if qualifies(design, resistors, capacitors, request, setup) {
       (any listed in designs { listed.parts == design.parts })
         or (designs.size == request.max_results
-          and every listed in designs { outranks(listed, design) })
+          and every listed in designs { listed.outranks(design) })
     }
   }
 }

@@ -1,6 +1,7 @@
 // What an engineer asks for, and whether a choice of parts meets it.
 
 import ./circuit { Parts, Sensitivities, Setup, without_noise }
+import ./ranking { Ranked }
 import ./series { Value }
 
 pub type Target = F64 where it > 0.0 and it.is_finite(), "must be finite and above 0"
@@ -40,6 +41,31 @@ pub data Design {
   // The sum of the two errors' magnitudes.
   combined_error: F64,
   sensitivities: Sensitivities,
+}
+
+pub Design is Ranked {
+  Choice = Parts
+
+  fn miss(self) -> F64 { @combined_error }
+
+  fn tie_breaker(self) -> (Int, Int, Int, Int) {
+    (@parts.r1_milliohms, @parts.r2_milliohms, @parts.c1_femtofarads, @parts.c2_femtofarads)
+  }
+
+  spec fn choice(self) -> Parts { @parts }
+
+  // By combined error, and then by R1, R2, C1 and C2.
+  spec fn outranks(self, other: Design) -> Bool {
+    @combined_error < other.combined_error
+      or (@combined_error == other.combined_error and has_smaller_parts(@parts, other.parts))
+  }
+}
+
+spec fn has_smaller_parts(a: Parts, b: Parts) -> Bool {
+  if a.r1_milliohms != b.r1_milliohms { return a.r1_milliohms < b.r1_milliohms }
+  if a.r2_milliohms != b.r2_milliohms { return a.r2_milliohms < b.r2_milliohms }
+  if a.c1_femtofarads != b.c1_femtofarads { return a.c1_femtofarads < b.c1_femtofarads }
+  a.c2_femtofarads < b.c2_femtofarads
 }
 
 pub fn Request.cutoff_error(self, parts: Parts, setup: Setup) -> F64 {

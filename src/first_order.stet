@@ -5,7 +5,9 @@ part proofs/first_order
 import ./cancel { Canceled, may_go_on }
 import ./circuit { Source, first_order_hz }
 import ./design { ResultLimit, Target, Tolerance }
+import ./ranking { Ranked, has_no_repeats, is_among, is_ranked }
 import ./series { Series, Value, all_ascend, is_before }
+import ./shortlist { Shortlist }
 
 // The first-order stage that's wanted. Spread and sensitivity don't limit one.
 pub data PairRequest {
@@ -26,6 +28,23 @@ pub data Pair {
   error: F64,
 }
 
+pub Pair is Ranked {
+  Choice = (Value, Value)
+
+  fn miss(self) -> F64 { @error.abs() }
+
+  fn tie_breaker(self) -> (Int, Int) { (@r_milliohms, @c_femtofarads) }
+
+  spec fn choice(self) -> (Value, Value) { (@r_milliohms, @c_femtofarads) }
+
+  // By the error's magnitude, and then by R and C.
+  spec fn outranks(self, other: Pair) -> Bool {
+    if @error.abs() != other.error.abs() { return @error.abs() < other.error.abs() }
+    if @r_milliohms != other.r_milliohms { return @r_milliohms < other.r_milliohms }
+    @c_femtofarads < other.c_femtofarads
+  }
+}
+
 // Whether a pair is made of the listed values, has their figures, and is within the tolerance.
 spec fn qualifies(
   pair: Pair,
@@ -41,23 +60,6 @@ spec fn qualifies(
     and pair.error.abs() <= request.tolerance
 }
 
-// Whether one pair is listed ahead of another: by the error's magnitude, and then by R and C.
-spec fn outranks(a: Pair, b: Pair) -> Bool {
-  if a.error.abs() != b.error.abs() { return a.error.abs() < b.error.abs() }
-  if a.r_milliohms != b.r_milliohms { return a.r_milliohms < b.r_milliohms }
-  a.c_femtofarads < b.c_femtofarads
-}
-
-spec fn is_ranked(pairs: [Pair]) -> Bool {
-  every j in 0..pairs.size {
-    every i in 0..j { outranks(pairs[i], pairs[j]) }
-  }
-}
-
-spec fn is_listed(pair: Pair, pairs: [Pair]) -> Bool {
-  any listed in pairs { identical(listed, pair) }
-}
-
 // Whether these pairs qualify and are in order, and none is left out unless the list is full of
 // better ones.
 pub spec fn are_the_best_pairs(
@@ -70,13 +72,14 @@ pub spec fn are_the_best_pairs(
     and is_ranked(pairs)
     and pairs.size <= request.max_results
     and every pair: Pair {
-      if qualifies(pair, resistors, capacitors, request) and not is_listed(pair, pairs) {
-        pairs.size == request.max_results and every listed in pairs { outranks(listed, pair) }
+      if qualifies(pair, resistors, capacitors, request) and not is_among(pair, pairs) {
+        pairs.size == request.max_results and every listed in pairs { listed.outranks(pair) }
       }
     }
 }
 
-// There are few enough pairs to try them all.
+// There are few enough pairs to try them all, so this needs none of the skipping, batches or
+// branches of the search for designs.
 pub fn best_pairs(resistors: Series, capacitors: Series, request: PairRequest) -> List<Pair>
     fails Canceled {
   claim if succeeds { are_the_best_pairs(result, resistors, capacitors, request) }
@@ -84,42 +87,25 @@ pub fn best_pairs(resistors: Series, capacitors: Series, request: PairRequest) -
 
   proof all_ascend(resistors)
   proof all_ascend(capacitors)
-  var pairs = List<Pair>()
+  var shortlist = Shortlist<Pair>.new(request.max_results)
   for round, c in capacitors {
-    invariant has_tried(pairs, resistors, capacitors, request, round, 0)
+    invariant has_tried(shortlist, resistors, capacitors, request, round, 0)
 
     if not may_go_on() { fail Canceled {} }
 
     for at, r in resistors {
-      invariant has_tried(pairs, resistors, capacitors, request, round, at)
+      invariant has_tried(shortlist, resistors, capacitors, request, round, at)
 
       frequency_hz = first_order_hz(r, c, request.source)
       error = frequency_hz / request.frequency_hz - 1.0
       if error.abs() <= request.tolerance {
-        pairs.push(Pair { r_milliohms: r, c_femtofarads: c, frequency_hz, error })
+        shortlist.add(Pair { r_milliohms: r, c_femtofarads: c, frequency_hz, error })
       }
     }
 
-    // Letting the list grow to twice its room spreads the cost of a sort over many pairs.
-    if pairs.size / 2 >= request.max_results { keep_best(edit pairs, request.max_results) }
+    // As R nears its best value, each pair may beat the last. Making room for each would be slow.
+    shortlist.make_room()
   }
 
-  keep_best(edit pairs, request.max_results)
-  pairs
-}
-
-fn keep_best(edit pairs: List<Pair>, room: ResultLimit) {
-  proved require has_no_repeats(pairs) and every pair in pairs { not pair.error.is_nan() }
-
-  claim has_no_repeats(pairs) and is_ranked(pairs) and pairs.size <= room
-  claim every kept in pairs { is_listed(kept, old pairs) }
-  claim every pair: Pair {
-    if is_kept_or_outdone(pair, old pairs, room) { is_kept_or_outdone(pair, pairs, room) }
-  }
-
-  pairs.sort_by(pair => (pair.error.abs(), pair.r_milliohms, pair.c_femtofarads))
-  spec sorted = pairs
-  prove every pair: Pair { survives_cut(pair, sorted, room) } by { cut_is_fair(pair, sorted, room) }
-
-  pairs.truncate(room)
+  shortlist.best_first()
 }

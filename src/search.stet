@@ -18,8 +18,9 @@ import ./answer { all_qualify, are_the_best, qualifies }
 import ./cancel { Canceled, may_go_on }
 import ./circuit { Parts, Setup, cutoff_falls, fixed_sensitivity }
 import ./design { Design, Request, meets }
+import ./ranking { has_no_repeats }
 import ./series { Series, Value, all_ascend, is_before }
-import ./shortlist { Shortlist, bar_is_fair, has_no_repeats, is_kept_or_outdone }
+import ./shortlist { Shortlist, bar_is_fair, is_kept_or_outdone }
 
 // Each branch may fill its shortlist, and these are all held until they're merged. So a batch has
 // room for about 100,000 designs, or 11 MB, unless that would leave too few branches for the cores.
@@ -48,7 +49,7 @@ pub fn best_designs(
   if request.max_sensitivity < fixed_sensitivity { return [] }
 
   proof all_ascend(capacitors)
-  var shortlist = Shortlist.new(request.max_results)
+  var shortlist = Shortlist<Design>.new(request.max_results)
   for round, c1 in capacitors {
     invariant has_merged(shortlist, resistors, capacitors, request, setup, round, capacitors, 0)
 
@@ -66,7 +67,7 @@ pub fn best_designs(
       proof bar_is_fair(shortlist)
       prove every at in 0..batch.size {
         is_answer(
-          branches[at].shortlist.designs,
+          branches[at].shortlist.items,
           resistors,
           c1,
           partners[first + at],
@@ -91,7 +92,7 @@ pub fn best_designs(
           design.combined_error <= bar or shortlist.accounts_for(design)
         }
 
-        shortlist.merge(branch.shortlist.designs)
+        shortlist.merge(branch.shortlist.items)
       }
 
       first += batch.size
@@ -120,7 +121,7 @@ fn partners_of(c1: Value, capacitors: Series, request: Request, setup: Setup) ->
 // series of resistors.
 type Branch {
   c2: Value,
-  shortlist: Shortlist,
+  shortlist: Shortlist<Design>,
   // The R1 that it's trying. This is the size of the series once the branch is finished.
   r1_at: Size,
   // The values of R2 from here on are done with, for that R1.
@@ -136,7 +137,7 @@ fn search_batch(
   batch: [Value],
   request: Request,
   setup: Setup,
-  main: Shortlist,
+  main: Shortlist<Design>,
   tries_per_turn: Size,
 ) -> List<Branch> fails Canceled {
   proved require main.room == request.max_results
@@ -144,7 +145,7 @@ fn search_batch(
 
   claim if succeeds {
     result.size == batch.size and every at, c2 in batch {
-      is_answer(result[at].shortlist.designs, resistors, c1, c2, request, setup, main.bar)
+      is_answer(result[at].shortlist.items, resistors, c1, c2, request, setup, main.bar)
     }
   }
 

@@ -1,191 +1,152 @@
-// Keeps the best of the designs that it's offered.
+// Keeps the best of the designs, or of the first-order pairs, that it's offered.
 
 part proofs/shortlist
 
-import ./circuit { Parts }
-import ./design { Design, ResultLimit }
+import ./design { ResultLimit }
+import ./ranking { Ranked, has_no_repeats, is_among, is_ranked }
 
-pub type Shortlist {
+pub type Shortlist<T: Ranked> {
   pub readonly room: ResultLimit,
-  pub readonly designs: List<Design> = [],
-  // A design whose combined error is above this can't be among the best.
+  pub readonly items: List<T> = [],
+  // An item that misses by more than this can't be among the best.
   pub readonly bar: F64 = F64.infinity(),
   // The bar that it began with. What's above that is left to the list that it's a copy of.
   pub readonly first_bar: ProofOnly<F64> = proof_only(F64.infinity()),
 }
-  claim every design in @designs { not design.combined_error.is_nan() }
-  // The bar only comes down once there are enough designs under it to fill the list.
-  claim identical(@bar, @first_bar)
-    or @designs.count(design => design.combined_error <= @bar) >= @room
+  claim every item in @items { not item.miss().is_nan() }
+  // The bar only comes down once there are enough items under it to fill the list.
+  claim identical(@bar, @first_bar) or @items.count(item => item.miss() <= @bar) >= @room
 
-pub spec fn is_among(design: Design, designs: [Design]) -> Bool {
-  any other in designs { identical(design, other) }
-}
+// How many of the items outrank this one.
+spec fn rivals<T: Ranked>(item: T, items: [T]) -> Int { items.count(other => other.outranks(item)) }
 
-// Whether one design is listed ahead of another: by combined error, and then by R1, R2, C1 and C2.
-pub spec fn outranks(a: Design, b: Design) -> Bool {
-  a.combined_error < b.combined_error
-    or (a.combined_error == b.combined_error and has_smaller_parts(a.parts, b.parts))
-}
-
-spec fn has_smaller_parts(a: Parts, b: Parts) -> Bool {
-  if a.r1_milliohms != b.r1_milliohms { return a.r1_milliohms < b.r1_milliohms }
-  if a.r2_milliohms != b.r2_milliohms { return a.r2_milliohms < b.r2_milliohms }
-  if a.c1_femtofarads != b.c1_femtofarads { return a.c1_femtofarads < b.c1_femtofarads }
-  a.c2_femtofarads < b.c2_femtofarads
-}
-
-pub spec fn has_no_repeats(designs: [Design]) -> Bool {
-  designs.all_distinct(design => design.parts)
-}
-
-pub spec fn is_ranked(designs: [Design]) -> Bool {
-  every j in 0..designs.size {
-    every i in 0..j { outranks(designs[i], designs[j]) }
+// Whether the item is there, or one that ties with it. Of two that tie, a cut may keep either.
+spec fn has_equal<T: Ranked>(item: T, items: [T]) -> Bool {
+  any other in items {
+    other.choice() == item.choice() and other.miss() == item.miss()
   }
 }
 
-// How many of the designs outrank this one.
-spec fn rivals(design: Design, designs: [Design]) -> Int {
-  designs.count(other => outranks(other, design))
+// Whether an item is in a list, or else the list has enough better ones to fill the room.
+pub spec fn is_kept_or_outdone<T: Ranked>(item: T, items: [T], room: Int) -> Bool {
+  has_equal(item, items) or rivals(item, items) >= room
 }
 
-spec fn has_equal(design: Design, designs: [Design]) -> Bool {
-  any other in designs {
-    other.parts == design.parts and other.combined_error == design.combined_error
+// Whether the item has had its chance, so that there's no need to offer it.
+pub spec fn Shortlist.accounts_for(self, item: T) -> Bool {
+  not (item.miss() <= @first_bar) or is_kept_or_outdone(item, @items, @room)
+}
+
+// An item that's above the bar can be skipped.
+pub proof fn bar_is_fair<T: Ranked>(shortlist: Shortlist<T>) {
+  claim every item: T {
+    if not (item.miss() <= shortlist.bar) { shortlist.accounts_for(item) }
   }
 }
 
-// Whether a design is in a list, or else the list has enough better ones to fill the room.
-pub spec fn is_kept_or_outdone(design: Design, designs: [Design], room: Int) -> Bool {
-  has_equal(design, designs) or rivals(design, designs) >= room
-}
-
-// Whether the design has had its chance, so that there's no need to offer it.
-pub spec fn Shortlist.accounts_for(self, design: Design) -> Bool {
-  not (design.combined_error <= @first_bar) or is_kept_or_outdone(design, @designs, @room)
-}
-
-// A design that's above the bar can be skipped.
-pub proof fn bar_is_fair(shortlist: Shortlist) {
-  claim every design: Design {
-    if not (design.combined_error <= shortlist.bar) { shortlist.accounts_for(design) }
-  }
-}
-
-pub fn Shortlist.new(room: ResultLimit) -> Shortlist { Shortlist { room } }
+pub fn Shortlist.new(room: ResultLimit) -> Shortlist<T> { Shortlist { room } }
 
 // Returns an empty list with the same room and bar, to be filled apart and then merged back.
-pub fn Shortlist.empty_copy(self) -> Shortlist {
+pub fn Shortlist.empty_copy(self) -> Shortlist<T> {
   Shortlist { room: @room, bar: @bar, first_bar: proof_only(@bar) }
 }
 
-pub fn Shortlist.offer(edit self, design: Design) {
+pub fn Shortlist.offer(edit self, item: T) {
   claim @room == old @room and identical(@first_bar, old @first_bar)
-  claim every kept in @designs { identical(kept, design) or is_among(kept, old @designs) }
-  claim if has_no_repeats(old @designs)
-      and every kept in old @designs { kept.parts != design.parts } {
-    has_no_repeats(@designs)
+  claim every kept in @items { identical(kept, item) or is_among(kept, old @items) }
+  claim if has_no_repeats(old @items)
+      and every kept in old @items { kept.choice() != item.choice() } {
+    has_no_repeats(@items)
   }
 
-  // Nothing is dropped unless enough better designs are kept.
-  claim @accounts_for(design)
-  claim every other: Design {
+  // Nothing is dropped unless enough better items are kept.
+  claim @accounts_for(item)
+  claim every other: T {
     if (old self).accounts_for(other) { @accounts_for(other) }
   }
 
-  claim every other: Design {
-    if other.combined_error <= @first_bar {
-      rivals(other, @designs)
-        >= min(rivals(other, old @designs) + Int(outranks(design, other)), @room)
+  claim every other: T {
+    if other.miss() <= @first_bar {
+      rivals(other, @items) >= min(rivals(other, old @items) + Int(item.outranks(other)), @room)
     }
   }
 
-  // It's written this way round to keep out a NaN, which couldn't be sorted.
-  if not (design.combined_error <= @bar) { return }
-  @designs.push(design)
-
-  // Letting the list grow to twice its room spreads the cost of a sort over many offers.
-  if @designs.size / 2 >= @room { @trim() }
+  @add(item)
+  @make_room()
 }
 
-// Offers each of the designs that an empty copy was filled with.
-pub fn Shortlist.merge(edit self, found: [Design]) {
-  spec are_new = has_no_repeats(old @designs)
-    and has_no_repeats(found)
-    and every kept in old @designs {
-      every design in found { kept.parts != design.parts }
-    }
+// This is the first half of an offer, for a caller that makes room itself after many.
+pub fn Shortlist.add(edit self, item: T) {
+  // A NaN fails this test, so it's kept out. It couldn't be sorted.
+  if item.miss() <= @bar { @items.push(item) }
+}
+
+// Letting the list grow to twice its room spreads the cost of a sort over many offers.
+pub fn Shortlist.make_room(edit self) {
+  if @items.size / 2 >= @room { @trim() }
+}
+
+// Offers each of the items that an empty copy was filled with.
+pub fn Shortlist.merge(edit self, found: [T]) {
+  spec are_new = has_no_repeats(old @items) and has_no_repeats(found) and every kept in old @items {
+    every item in found { kept.choice() != item.choice() }
+  }
 
   claim @room == old @room and identical(@first_bar, old @first_bar)
-  claim every kept in @designs { is_among(kept, found) or is_among(kept, old @designs) }
-  claim if are_new { has_no_repeats(@designs) }
-  claim every other: Design {
+  claim every kept in @items { is_among(kept, found) or is_among(kept, old @items) }
+  claim if are_new { has_no_repeats(@items) }
+  claim every other: T {
     if (old self).accounts_for(other) or is_kept_or_outdone(other, found, @room) {
       @accounts_for(other)
     }
   }
 
-  for at, design in found {
-    invariant every kept in @designs { is_among(kept, found[..at]) or is_among(kept, old @designs) }
-    invariant every other: Design {
+  for at, item in found {
+    invariant every kept in @items { is_among(kept, found[..at]) or is_among(kept, old @items) }
+    invariant every other: T {
       if (old self).accounts_for(other) or has_equal(other, found[..at]) { @accounts_for(other) }
     }
 
-    invariant every other: Design {
-      if other.combined_error <= @first_bar {
-        rivals(other, @designs) >= min(rivals(other, found[..at]), @room)
+    invariant every other: T {
+      if other.miss() <= @first_bar {
+        rivals(other, @items) >= min(rivals(other, found[..at]), @room)
       }
     }
 
-    @offer(design)
+    @offer(item)
   }
 }
 
-pub fn Shortlist.best_first(take self) -> List<Design> {
+pub fn Shortlist.best_first(take self) -> List<T> {
   claim result.size <= (old self).room
-  claim every kept in result { is_among(kept, (old self).designs) }
-  claim if has_no_repeats((old self).designs) { has_no_repeats(result) and is_ranked(result) }
-  claim every design: Design {
-    if is_kept_or_outdone(design, (old self).designs, (old self).room) {
-      is_kept_or_outdone(design, result, (old self).room)
+  claim every kept in result { is_among(kept, (old self).items) }
+  claim if has_no_repeats((old self).items) { has_no_repeats(result) and is_ranked(result) }
+  claim every item: T {
+    if is_kept_or_outdone(item, (old self).items, (old self).room) {
+      has_equal(item, result)
+        or (result.size == (old self).room and every kept in result { kept.outranks(item) })
     }
   }
 
   @trim()
-  @designs
+  @items
 }
 
-// Sorts the designs, and drops those that there's no room for.
+// Sorts the items, and drops those that there's no room for.
 pub fn Shortlist.trim(edit self) {
-  claim every kept in @designs { is_among(kept, old @designs) }
-  claim if has_no_repeats(old @designs) { has_no_repeats(@designs) and is_ranked(@designs) }
-  claim every design: Design {
-    rivals(design, @designs) >= min(rivals(design, old @designs), @room)
+  claim every kept in @items { is_among(kept, old @items) }
+  claim if has_no_repeats(old @items) { has_no_repeats(@items) and is_ranked(@items) }
+  claim every item: T { rivals(item, @items) >= min(rivals(item, old @items), @room) }
+
+  claim every item: T {
+    if has_equal(item, old @items) { is_kept_or_outdone(item, @items, @room) }
   }
 
-  claim every design: Design {
-    if has_equal(design, old @designs) { is_kept_or_outdone(design, @designs, @room) }
-  }
+  // The parts break ties, so the order doesn't depend on which was offered first.
+  @items.sort_by(item => (item.miss(), item.tie_breaker()))
+  spec sorted = @items
+  prove every item: T { survives_cut(item, sorted, @room) } by { cut_is_fair(item, sorted, @room) }
 
-  @designs.sort_by(rank)
-  spec sorted = @designs
-  prove every design: Design { survives_cut(design, sorted, @room) } by {
-    cut_is_fair(design, sorted, @room)
-  }
-
-  @designs.truncate(@room)
-  if @designs.size == @room { @bar = @designs[@room - 1].combined_error }
-}
-
-// The parts break ties, so the order doesn't depend on which design was offered first.
-fn rank(design: Design) -> (F64, Int, Int, Int, Int) {
-  parts = design.parts
-  (
-    design.combined_error,
-    parts.r1_milliohms,
-    parts.r2_milliohms,
-    parts.c1_femtofarads,
-    parts.c2_femtofarads,
-  )
+  @items.truncate(@room)
+  if @items.size == @room { @bar = @items[@room - 1].miss() }
 }

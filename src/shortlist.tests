@@ -1,4 +1,5 @@
 import ./circuit { Parts, Sensitivities }
+import ./design { Design }
 
 type Few = Int where 1 <= it <= 4  // With so few, errors often tie and the list often overflows.
 
@@ -15,7 +16,7 @@ fn design_of(error: Int, r1: Few) -> Design {
 }
 
 test "it keeps what sorting every offer would" (room: Few, offers: List<(Few, Few)>) {
-  var shortlist = Shortlist.new(room)
+  var shortlist = Shortlist<Design>.new(room)
   for (error, r1) in offers { shortlist.offer(design_of(error, r1)) }
 
   best = offers.sorted().first_items(room).map(((error, r1)) => design_of(error, r1))
@@ -23,7 +24,7 @@ test "it keeps what sorting every offer would" (room: Few, offers: List<(Few, Fe
 }
 
 test "an empty copy keeps the bar, and takes only what could still be among the best" {
-  var shortlist = Shortlist.new(2)
+  var shortlist = Shortlist<Design>.new(2)
   for error in [4, 1, 3, 2] { shortlist.offer(design_of(error, 2)) }
 
   var other = shortlist.empty_copy()
@@ -32,7 +33,7 @@ test "an empty copy keeps the bar, and takes only what could still be among the 
 }
 
 test "there's room for any number" {
-  var shortlist = Shortlist.new(Int.max_value())
+  var shortlist = Shortlist<Design>.new(Int.max_value())
   shortlist.offer(design_of(1, 1))
   expect shortlist.best_first() == [design_of(1, 1)]
 }

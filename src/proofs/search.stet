@@ -69,7 +69,12 @@ proof fn is_above_bar(design: Design, tried: Parts, request: Request, setup: Set
   if is_no_larger(tried, design.parts) { error_falls(tried, design.parts, request, setup) }
 }
 
-proof fn skips_are_fair(tried: Parts, request: Request, setup: Setup, shortlist: Shortlist) {
+proof fn skips_are_fair(
+  tried: Parts,
+  request: Request,
+  setup: Setup,
+  shortlist: Shortlist<Design>,
+) {
   claim every design: Design {
     if meets(design, request, setup)
         and is_ruled_out(design, tried, request, setup, shortlist.bar) {
@@ -129,7 +134,7 @@ spec fn is_merged(
 
 // The main list, after `round` values of C1, and then `at` of the next one's partners.
 spec fn has_merged(
-  shortlist: Shortlist,
+  shortlist: Shortlist<Design>,
   resistors: [Value],
   capacitors: [Value],
   request: Request,
@@ -140,9 +145,9 @@ spec fn has_merged(
 ) -> Bool {
   shortlist.room == request.max_results
     and identical(shortlist.first_bar, F64.infinity())
-    and all_qualify(shortlist.designs, resistors, capacitors, request, setup)
-    and has_no_repeats(shortlist.designs)
-    and (every kept in shortlist.designs { is_merged(kept.parts, capacitors, round, partners, at) })
+    and all_qualify(shortlist.items, resistors, capacitors, request, setup)
+    and has_no_repeats(shortlist.items)
+    and (every kept in shortlist.items { is_merged(kept.parts, capacitors, round, partners, at) })
     and every design: Design {
       if qualifies(design, resistors, capacitors, request, setup)
           and is_merged(design.parts, capacitors, round, partners, at) {
@@ -160,7 +165,7 @@ spec fn is_passed(parts: Parts, resistors: [Value], r1_at: Int, r2_at: Int) -> B
 // A branch, after `r1_at` values of R1, and then the values of R2 down to `r2_at`. Those from
 // `r2_end` on are too large for any R1 that's left.
 spec fn has_tried(
-  shortlist: Shortlist,
+  shortlist: Shortlist<Design>,
   resistors: [Value],
   c1: Value,
   c2: Value,
@@ -171,8 +176,8 @@ spec fn has_tried(
   r2_end: Int,
 ) -> Bool {
   shortlist.room == request.max_results
-    and has_no_repeats(shortlist.designs)
-    and (every kept in shortlist.designs {
+    and has_no_repeats(shortlist.items)
+    and (every kept in shortlist.items {
       qualifies_with(kept, resistors, c1, c2, request, setup)
         and is_passed(kept.parts, resistors, r1_at, r2_at)
     })
