@@ -89,17 +89,17 @@ fn with_e12(resistors: Str) -> Catalog {
 }
 
 // Reads values as a table would have them.
-fn ohms(words: Str) -> List<Value> { series.parse(words, :resistor) }
+fn parse_ohms(words: Str) -> List<Value> { series.parse(words, :resistor) }
 
-fn farads(words: Str) -> List<Value> { series.parse(words, :capacitor) }
+fn parse_farads(words: Str) -> List<Value> { series.parse(words, :capacitor) }
 
-fn parts_of(resistors: Str, capacitors: Str) -> Parts {
-  (rs, cs) = (ohms(resistors), farads(capacitors))
+fn parse_parts(resistors: Str, capacitors: Str) -> Parts {
+  (rs, cs) = (parse_ohms(resistors), parse_farads(capacitors))
   Parts { r1_milliohms: rs[0], r2_milliohms: rs[1], c1_femtofarads: cs[0], c2_femtofarads: cs[1] }
 }
 
 test "a high-pass stage has its own Q and sensitivities, and may be just at the gain limit" {
-  catalog = Catalog { resistors: ohms("10k 22k"), capacitors: farads("10n 22n") }
+  catalog = Catalog { resistors: parse_ohms("10k 22k"), capacitors: parse_farads("10n 22n") }
   request = Request {
     cutoff_hz: 723.0,
     q: 0.69,
@@ -111,28 +111,28 @@ test "a high-pass stage has its own Q and sensitivities, and may be just at the 
   }
 
   [design] = catalog.search_high_pass(request) else panic("there's just one design")
-  expect design.parts == parts_of("10k 22k", "22n 10n")
+  expect design.parts == parse_parts("10k 22k", "22n 10n")
   expect design.cutoff_hz.to_fixed(3) == "723.432" and design.q == 0.6875
   expect design.sensitivities
     == Sensitivities { r1: -0.5, r2: 0.5, c1: -0.1875, c2: 0.1875, gain: 0.6875 }
   expect catalog.search_high_pass(Request { ..request, max_gain_sensitivity: 0.68 }).is_empty()
 }
 
-test "high-pass designs come best first, and ties by their parts" {
-  request = Request {
-    cutoff_hz: 1_000.0,
-    q: 0.7071,
-    tolerance: 0.01,
-    max_spread: 10.0,
-    max_sensitivity: 0.5,
-    max_results: 3,
-  }
+const near_1000_hz = Request {
+  cutoff_hz: 1_000.0,
+  q: 0.7071,
+  tolerance: 0.01,
+  max_spread: 10.0,
+  max_sensitivity: 0.5,
+  max_results: 3,
+}
 
-  found = with_e12("e96").search_high_pass(request)
+test "high-pass designs come best first, and ties by their parts" {
+  found = with_e12("e96").search_high_pass(near_1000_hz)
   expect found.map(design => design.parts) == [
-    parts_of("3.01k 18.2k", "68n 6.8n"),
-    parts_of("30.1k 182k", "6.8n 680p"),
-    parts_of("7.5k 15k", "15n 15n"),
+    parse_parts("3.01k 18.2k", "68n 6.8n"),
+    parse_parts("30.1k 182k", "6.8n 680p"),
+    parse_parts("7.5k 15k", "15n 15n"),
   ]
 
   expect found.map(design => (design.combined_error * 100.0).to_fixed(4))
@@ -149,12 +149,12 @@ const near_2750_hz = Request {
 }
 
 fn small_catalog() -> Catalog {
-  Catalog { resistors: ohms("3.3k 3.9k"), capacitors: farads("10n 22n") }
+  Catalog { resistors: parse_ohms("3.3k 3.9k"), capacitors: parse_farads("10n 22n") }
 }
 
 fn expect_only_design(found: [Design], resistors: Str) {
   [design] = found else panic("there's just one design")
-  expect design.parts == parts_of(resistors, "22n 10n")
+  expect design.parts == parse_parts(resistors, "22n 10n")
   expect design.cutoff_hz.to_fixed(2) == "2751.34" and design.q.to_fixed(5) == "0.74162"
   expect design.sensitivities.gain == 1.1
 }
@@ -174,19 +174,12 @@ test "a source of 0 is the same as none" {
 }
 
 test "designs for a source come best first" {
-  request = Request {
-    ..near_2750_hz,
-    cutoff_hz: 1_000.0,
-    q: 0.7071,
-    tolerance: 0.01,
-    max_gain_sensitivity: 0.9,
-  }
-
+  request = Request { ..near_1000_hz, max_gain_sensitivity: 0.9 }
   found = with_e12("e24").search_with_source(request, :low_pass, 600_000)
   expect found.map(design => design.parts) == [
-    parts_of("1.2k 3k", "100n 47n"),
-    parts_of("2.4k 12k", "47n 15n"),
-    parts_of("180k 300k", "1n 470p"),
+    parse_parts("1.2k 3k", "100n 47n"),
+    parse_parts("2.4k 12k", "47n 15n"),
+    parse_parts("180k 300k", "1n 470p"),
   ]
 
   expect found[0].cutoff_hz.to_fixed(2) == "999.02" and found[0].q.to_fixed(5) == "0.70617"
@@ -196,12 +189,12 @@ test "designs for a source come best first" {
 
 // From 600 ohms, 1.2k with 3k and 2.4k with 1.8k both put 1.8k and 3k in the equations.
 test "with a source R1 may be the larger, whether or not other parts give the same cutoff and Q" {
-  request = Request { ..near_2750_hz, cutoff_hz: 1_000.0, q: 0.7071 }
-  two = Catalog { resistors: ohms("1.8k 2.4k"), capacitors: farads("47n 100n") }
+  request = Request { ..near_1000_hz, tolerance: 0.005 }
+  two = Catalog { resistors: parse_ohms("1.8k 2.4k"), capacitors: parse_farads("47n 100n") }
   expect two.search_with_source(request, :low_pass, 600_000).map(design => design.parts)
-    == [parts_of("2.4k 1.8k", "100n 47n")]
+    == [parse_parts("2.4k 1.8k", "100n 47n")]
 
-  four = Catalog { ..two, resistors: ohms("1.2k 1.8k 2.4k 3k") }
+  four = Catalog { ..two, resistors: parse_ohms("1.2k 1.8k 2.4k 3k") }
   expect four.search_with_source(request, :low_pass, 600_000).map(design => design.parts)
-    == [parts_of("1.2k 3k", "100n 47n"), parts_of("2.4k 1.8k", "100n 47n")]
+    == [parse_parts("1.2k 3k", "100n 47n"), parse_parts("2.4k 1.8k", "100n 47n")]
 }

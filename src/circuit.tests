@@ -55,28 +55,37 @@ test "a high-pass stage leads 90 degrees at its cutoff, with a gain of Q" (parts
   expect is_near(input_imaginary * parts.q(high_pass), -1.0)
 }
 
-fn expect_textbook_sensitivities(parts: Parts) {
+fn expect_low_pass_sensitivities(parts: Parts, source: Source) {
+  setup = Setup { ..low_pass, source }
   [r1, r2, c1, c2] = parts.floats(0)
-  found = parts.sensitivities(low_pass)
-  expect is_near(found.r1, 0.5 - r1 / (r1 + r2)) and found.r1.abs() <= 0.5
-  expect is_near(found.r2, 0.5 - r2 / (r1 + r2)) and found.r2.abs() <= 0.5
+  both = r1 + F64(source)
+  found = parts.sensitivities(setup)
+  expect is_near(found.r1, 0.5 * r1 / both - r1 / (both + r2)) and found.r1.abs() <= 0.5
+  expect is_near(found.r2, 0.5 - r2 / (both + r2)) and found.r2.abs() <= 0.5
   expect found.c1 == 0.5 and found.c2 == -0.5
-  expect is_near(found.gain, parts.q(low_pass) * parts.q(low_pass) * (1.0 + r1 / r2))
+  expect is_near(found.gain, both * c1 / (c2 * (both + r2)))
+  expect is_near(found.gain, parts.q(setup) * parts.q(setup) * (1.0 + both / r2))
+}
 
-  high = parts.sensitivities(high_pass)
-  expect high.r1 == -0.5 and high.r2 == 0.5
-  expect is_near(high.c1, 0.5 - c1 / (c1 + c2)) and high.c1.abs() <= 0.5
-  expect is_near(high.c2, 0.5 - c2 / (c1 + c2)) and high.c2.abs() <= 0.5
-  expect is_near(high.gain, r2 * c2 / (r1 * (c1 + c2)))
+fn expect_high_pass_sensitivities(parts: Parts) {
+  [r1, r2, c1, c2] = parts.floats(0)
+  found = parts.sensitivities(high_pass)
+  expect found.r1 == -0.5 and found.r2 == 0.5
+  expect is_near(found.c1, 0.5 - c1 / (c1 + c2)) and found.c1.abs() <= 0.5
+  expect is_near(found.c2, 0.5 - c2 / (c1 + c2)) and found.c2.abs() <= 0.5
+  expect is_near(found.gain, r2 * c2 / (r1 * (c1 + c2)))
 }
 
 test "the sensitivities agree with the textbook's formulas" (parts: Parts) {
-  expect_textbook_sensitivities(parts)
+  expect_low_pass_sensitivities(parts, 0)
+  expect_high_pass_sensitivities(parts)
 }
 
-test "they agree at the ends of the range too" {
+test "the sensitivities agree with the textbook's formulas at the ends of the range" {
   values: List<Value> = [1, 4_700_000, 1_000_000_000_000_000]
-  expect_textbook_sensitivities(parts_of(each(values), each(values), each(values), each(values)))
+  parts = parts_of(each(values), each(values), each(values), each(values))
+  expect_low_pass_sensitivities(parts, 0)
+  expect_high_pass_sensitivities(parts)
 }
 
 test "600 ohms bring 3.4k, 19.1k, 39n and 10n down from 1,000 Hz to 922" {
@@ -85,31 +94,21 @@ test "600 ohms bring 3.4k, 19.1k, 39n and 10n down from 1,000 Hz to 922" {
   expect parts.cutoff_hz(Setup { ..low_pass, source: 600_000 }).round() == 922.0
 }
 
-// 400 ohms and the source make 1k, to which Q's sensitivity is 0.3, as above.
+// 400 ohms and the source make 1k. With an R2 of 4k, Q's sensitivity to that sum is 0.3.
 test "Q's sensitivity to R1 leaves out the source's share" {
   parts = parts_of(400_000, 4_000_000, 100_000_000, 1_000_000)
   expect parts.sensitivities(Setup { ..low_pass, source: 600_000 })
     == Sensitivities { r1: 0.12, r2: -0.3, c1: 0.5, c2: -0.5, gain: 20.0 }
 }
 
-fn expect_textbook_sensitivities_from(source: Source, parts: Parts) {
-  [r1, r2, c1, c2] = parts.floats(0)
-  both = r1 + F64(source)
-  found = parts.sensitivities(Setup { ..low_pass, source })
-  expect is_near(found.r1, 0.5 * r1 / both - r1 / (both + r2)) and found.r1.abs() <= 0.5
-  expect is_near(found.r2, 0.5 - r2 / (both + r2)) and found.r2.abs() <= 0.5
-  expect found.c1 == 0.5 and found.c2 == -0.5
-  expect is_near(found.gain, both * c1 / (c2 * (both + r2)))
+test "with a source, the sensitivities agree with the formulas" (source: Source, parts: Parts) {
+  expect_low_pass_sensitivities(parts, source)
 }
 
-test "with a source, the sensitivities agree with the formulas too" (source: Source, parts: Parts) {
-  expect_textbook_sensitivities_from(source, parts)
-}
-
-test "so they do when R1 and the source add up to more than any one part" {
+test "the sensitivities agree with the formulas when R1 and the source exceed any one part" {
   values: List<Value> = [1, 4_700_000, 1_000_000_000_000_000]
   parts = parts_of(each(values), each(values), each(values), each(values))
-  expect_textbook_sensitivities_from(each(1, 1_000_000_000), parts)
+  expect_low_pass_sensitivities(parts, each(1, 1_000_000_000))
 }
 
 test "scaling the impedance changes nothing" {
@@ -159,7 +158,7 @@ test "the smaller resistor as R1 gives the same filter, and no more sensitive" (
   expect_smaller_first_is_as_good(parts)
 }
 
-test "so it does when a sensitivity is halfway between two roundings" {
+test "the smaller resistor as R1 is as good when a sensitivity is halfway between two roundings" {
   expect_smaller_first_is_as_good(parts_of(494_618_650_073_648, 196_611, 260_316_963_651_928, 252))
 }
 

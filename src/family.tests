@@ -47,7 +47,7 @@ test "a Chebyshev filter follows its polynomial, above 0 dB if it's even and bel
   expect_chebyshev(each(1..=10), each(0.01, 0.5, 1.0, 3.0))
 }
 
-test "so it does for any ripple" (order: Order, ripple_db: Ripple) {
+test "a Chebyshev filter follows its polynomial for any ripple" (order: Order, ripple_db: Ripple) {
   expect_chebyshev(order, ripple_db)
 }
 

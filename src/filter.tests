@@ -25,19 +25,21 @@ fn with_prefix(value: Value, prefixes: [Str]) -> Text {
   "{F64(value) / F64(Int(1_000).pow(step))}{prefixes[step]}"
 }
 
-fn ohms(value: Value) -> Text { with_prefix(value, ["m", "", "k", "M"]) }
+fn format_ohms(value: Value) -> Text { with_prefix(value, ["m", "", "k", "M"]) }
 
-fn farads(value: Value) -> Text { with_prefix(value, ["f", "p", "n", "u"]) }
+fn format_farads(value: Value) -> Text { with_prefix(value, ["f", "p", "n", "u"]) }
 
 fn Parts.summary(self) -> Text {
-  "{ohms(@r1_milliohms)} {ohms(@r2_milliohms)} {farads(@c1_femtofarads)} {farads(@c2_femtofarads)}"
+  resistors = "{format_ohms(@r1_milliohms)} {format_ohms(@r2_milliohms)}"
+  "{resistors} {format_farads(@c1_femtofarads)} {format_farads(@c2_femtofarads)}"
 }
 
 // Returns the targets, and then all of the pairs or the first design.
 fn Stage.summary(self) -> Text {
   match self {
     :first_order(hz, pairs) => {
-      listed = pairs.map(pair => "{ohms(pair.r_milliohms)} {farads(pair.c_femtofarads)}")
+      listed =
+        pairs.map(pair => "{format_ohms(pair.r_milliohms)} {format_farads(pair.c_femtofarads)}")
       "{hz.to_fixed(3)} Hz: {listed.join(", ")}"
     }
     :second_order(hz, q, _, designs) => {
@@ -159,7 +161,7 @@ test "a stage that nothing meets keeps its place and its targets" {
   expect found.figures is none
 }
 
-test "the later stages are still searched, though there are no figures" {
+test "the stages after one that nothing meets are still searched, though there are no figures" {
   // No resistor and capacitor are within 0.2% of the first stage's target.
   request = FilterRequest { ..chebyshev_high_pass, order: 3, tolerance: 0.002 }
   found = filter_from("e24", request)

@@ -54,7 +54,7 @@ fn plain_search(rs: [Value], cs: [Value], request: PairRequest) -> List<(Int, In
   found.first_items(request.max_results).map(((_, r, c)) => (r, c))
 }
 
-test "it finds just what sorting every pair does" (
+test "the search finds just what sorting every pair does" (
   rs: List<Value>,
   cs: List<Value>,
   request: PairRequest,
@@ -64,7 +64,7 @@ test "it finds just what sorting every pair does" (
     == plain_search(r_series, c_series, request)
 }
 
-test "so it does when many pairs tie, and the list overflows" {
+test "the search finds just what sorting every pair does, when many tie and the list overflows" {
   values: List<Value> = List.filled_by(12, i => (i + 1) * 1_000_000)
   request = PairRequest {
     frequency_hz: each(1_000.0, 13_263.0, 1e6),

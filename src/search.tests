@@ -52,7 +52,7 @@ fn plain_search(rs: [Value], cs: [Value], request: Request, setup: Setup) -> Lis
   designs
 }
 
-test "it finds a Butterworth filter" {
+test "the search finds a Butterworth filter" {
   setup = each(low_pass, high_pass)
   found = best_designs(resistors, capacitors, butterworth, setup)
   expect not found.is_empty() and found == plain_search(resistors, capacitors, butterworth, setup)
@@ -60,7 +60,7 @@ test "it finds a Butterworth filter" {
 
 fn pick<T: Copy>(edit rng: random.Rng, choices: [T]) -> T { choices[rng.below(choices.size)] }
 
-test "it finds just what trying every combination does" (seed: u64) {
+test "the search finds just what trying every combination does, from E6 values" (seed: u64) {
   var rng = random.new(seed)
   var rs = List<Value>(), cs = List<Value>()
   for r in resistors {
@@ -93,7 +93,7 @@ test "it finds just what trying every combination does" (seed: u64) {
 
 type FewValues = List<Value> where it.size <= 5
 
-test "so it does for any values and any request" (
+test "the search finds just what trying every combination does, for any values and request" (
   rs: FewValues,
   cs: FewValues,
   request: Request,

@@ -15,7 +15,7 @@ fn design_of(error: Int, r1: Few) -> Design {
   }
 }
 
-test "it keeps what sorting every offer would" (room: Few, offers: List<(Few, Few)>) {
+test "a shortlist keeps what sorting every offer would" (room: Few, offers: List<(Few, Few)>) {
   var shortlist = Shortlist<Design>.new(room)
   for (error, r1) in offers { shortlist.offer(design_of(error, r1)) }
 
