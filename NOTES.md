@@ -35,8 +35,6 @@ Rules 1 to 6 are about every second-order stage, low-pass or high-pass, alone or
     exit code is 1, even when its message can't be written.
 
 ## Other rules
-- A figure that's exactly at its limit is allowed. The limits on spread and sensitivity may be
-  infinite.
 - Sensitivities, Q's error, a least spread and a whole filter's gains are rounded to 12 decimal
   places and at most 14 digits, before any is compared with a limit. So a Q of 1 needs a spread of
   just 4. But a limit that needs more digits, such as 2/3, may refuse a design that's exactly at it,
